@@ -1,0 +1,75 @@
+// A precondition as a tree, and the plain evaluator that the compiled form is measured against.
+import ./truth { Fact, Truth, negate, truth_of }
+
+// `all` of nothing is true, and `any` of nothing is false.
+pub type Condition = fact(Fact) | negation(Condition) | all(List<Condition>) | any(List<Condition>)
+
+// Kleene's three-valued logic. Both evaluators are proved to compute this.
+pub spec fn meaning(condition: Condition, snapshot: [Truth]) -> Truth {
+  match condition {
+    :fact(fact) => truth_of(fact, snapshot)
+    :negation(inner) => negate(meaning(inner, snapshot))
+    :all(parts) => {
+      if any part in parts { meaning(part, snapshot) == :no } { return :no }
+      if every part in parts { meaning(part, snapshot) == :yes } { :yes } else { :unknown }
+    }
+    :any(parts) => {
+      if any part in parts { meaning(part, snapshot) == :yes } { return :yes }
+      if every part in parts { meaning(part, snapshot) == :no } { :no } else { :unknown }
+    }
+  }
+}
+
+// Walks the tree, and skips the rest of an `all` or an `any` as soon as one part settles it.
+pub fn Condition.evaluate(self, snapshot: [Truth]) -> Truth {
+  claim result == meaning(self, snapshot)
+
+  match self {
+    :fact(fact) => truth_of(fact, snapshot)
+    :negation(inner) => negate(inner.evaluate(snapshot))
+    :all(parts) => {
+      var answer = Truth.yes
+      for at, part in parts {
+        invariant answer != :no and every i in 0..at { meaning(parts[i], snapshot) != :no }
+        invariant (answer == :yes) == every i in 0..at { meaning(parts[i], snapshot) == :yes }
+
+        match part.evaluate(snapshot) {
+          :no => return :no
+          :unknown => answer = :unknown
+          :yes => {}
+        }
+      }
+
+      answer
+    }
+    :any(parts) => {
+      var answer = Truth.no
+      for at, part in parts {
+        invariant answer != :yes and every i in 0..at { meaning(parts[i], snapshot) != :yes }
+        invariant (answer == :no) == every i in 0..at { meaning(parts[i], snapshot) == :no }
+
+        match part.evaluate(snapshot) {
+          :yes => return :yes
+          :unknown => answer = :unknown
+          :no => {}
+        }
+      }
+
+      answer
+    }
+  }
+}
+
+// Whether `later` agrees with `earlier` on every fact that `earlier` knows.
+pub spec fn fills_in(later: [Truth], earlier: [Truth]) -> Bool {
+  every fact, truth in earlier { truth == :unknown or truth_of(fact, later) == truth }
+}
+
+// True stays true and false stays false, whichever unknown facts are filled in, and either way.
+pub proof fn definite_answers_last(condition: Condition, earlier: [Truth], later: [Truth]) {
+  require fills_in(later, earlier)
+
+  claim if meaning(condition, earlier) != :unknown {
+    meaning(condition, later) == meaning(condition, earlier)
+  }
+}
