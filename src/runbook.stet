@@ -1,0 +1,99 @@
+// Reads a runbook, which has a line for each step, as in
+//
+//     promote the replica: not primary_up and (replica_up or standby_up)
+import scan
+import ./condition { Condition }
+import ./truth { Fact }
+
+pub data Step { name: Text, line: Int, precondition: Condition }
+
+// A Fact in a precondition is a position in `fact_names`.
+pub data Runbook { steps: List<Step>, fact_names: Set<Text> }
+
+pub data InvalidLine { line: Int, column: Int, message: Text }
+
+const name_characters =
+  ascii_set_where(c => c is 'a'..='z' | 'A'..='Z' | '0'..='9' | '_' | '-' | '.')
+
+pub fn parse(text: Str) -> Runbook {
+  var steps = List<Step>(), step_names = Set<Text>(), fact_names = Set<Text>()
+  for index, line_text in text.trim_prefix("\u{feff}").lines() {
+    line = index + 1
+    var input = scan.new(line_text, scan.Comments { line: "#" })
+    if input.skip_to_token() is none { continue }
+
+    step = parse_step(edit input, edit fact_names, line) catch scan.ParseError(e) {
+      fail InvalidLine { line, column: e.column, message: e.message }
+    }
+
+    if not step_names.add(step.name) {
+      fail InvalidLine { line, column: 1, message: "there's already a step \"{step.name}\"" }
+    }
+
+    steps.push(step)
+  }
+
+  Runbook { steps, fact_names }
+}
+
+pub fn Runbook.preconditions(self) -> List<Condition> { @steps.map(step => step.precondition) }
+
+fn parse_step(edit input: scan.Scanner, edit fact_names: Set<Text>, line: Int) -> Step {
+  name = input.eat_until(':').trim()
+  if name.is_empty() { fail input.error("expected the step's name") }
+  if not input.eat(":") { fail input.error("expected \":\" and a precondition") }
+
+  precondition = parse_or(edit input, edit fact_names) catch TooDeep {} {
+    fail input.error("the precondition is nested too deeply")
+  }
+
+  if input.skip_to_token() is not none {
+    fail input.error("expected \"and\", \"or\" or the end of the line")
+  }
+
+  Step { name, line, precondition }
+}
+
+fn parse_or(edit input: scan.Scanner, edit fact_names: Set<Text>) -> Condition {
+  var parts: List<Condition> = [parse_and(edit input, edit fact_names)]
+  while input.eat_keyword("or", name_characters) {
+    parts.push(parse_and(edit input, edit fact_names))
+  }
+
+  if parts.size == 1 { parts.remove(0) } else { :any(parts) }
+}
+
+fn parse_and(edit input: scan.Scanner, edit fact_names: Set<Text>) -> Condition {
+  var parts: List<Condition> = [parse_operand(edit input, edit fact_names)]
+  while input.eat_keyword("and", name_characters) {
+    parts.push(parse_operand(edit input, edit fact_names))
+  }
+
+  if parts.size == 1 { parts.remove(0) } else { :all(parts) }
+}
+
+fn parse_operand(edit input: scan.Scanner, edit fact_names: Set<Text>) -> Condition {
+  // A fact may be inside 1,000 levels of parentheses and `not`. This keeps every later walk of
+  // the tree within the stack, too.
+  max_depth 1001
+
+  if input.eat_token("(") {
+    inner = parse_or(edit input, edit fact_names)
+    if not input.eat_token(")") { fail input.error("expected \"and\", \"or\" or \")\"") }
+    return inner
+  }
+
+  start = input.offset()
+  match input.eat_word(name_characters) {
+    "not" => :negation(parse_operand(edit input, edit fact_names))
+    "true" => :all([])
+    "false" => :any([])
+    "" | "and" | "or" | "unknown" => fail input.error_at(start, "expected a fact")
+    name => :fact(fact_named(name, edit fact_names))
+  }
+}
+
+fn fact_named(name: Str, edit fact_names: Set<Text>) -> Fact {
+  fact_names.add(name)
+  fact_names.position(name) else panic("the name was just added")
+}

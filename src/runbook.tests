@@ -1,0 +1,64 @@
+import ./helpers { with_few_facts, written }
+import ./truth { Truth }
+
+fn reading_of(precondition: Str) -> Text {
+  written(parse("step: {precondition}").steps[0].precondition)
+}
+
+fn problem_in(text: Str) -> Text {
+  _ = parse(text) catch InvalidLine(e) { return "{e.line}:{e.column}: {e.message}" }
+  "none"
+}
+
+test "not binds tighter than and, which binds tighter than or" {
+  expect reading_of("a or not b and c or d") == "(f0 or (not f1 and f2) or f3)"
+  expect reading_of("not(a or b)and c") == "(not (f0 or f1) and f2)"
+  expect reading_of("true and not false") == "(true and not false)"
+}
+
+test "a fact's name may begin with a keyword" {
+  runbook = parse("step: notified and order.db-1 or android or true_north")
+  expect runbook.fact_names.keys() == ["notified", "order.db-1", "android", "true_north"]
+}
+
+test "steps share facts, and comments and blank lines are skipped" {
+  runbook = parse("\u{feff}# Failover\r\n\r\n  page #ops : a # why\r\nwait: b or a\r\n")
+  expect runbook.steps == [
+    Step { name: "page #ops", line: 3, precondition: :fact(0) },
+    Step { name: "wait", line: 4, precondition: :any([:fact(1), :fact(0)]) },
+  ]
+}
+
+expect parse("").steps == []
+expect problem_in("a: x\nb") == "2:2: expected \":\" and a precondition"
+expect problem_in(": x") == "1:1: expected the step's name"
+expect problem_in("a:") == "1:3: expected a fact"
+expect problem_in("a: x and or y") == "1:10: expected a fact"
+expect problem_in("a: unknown") == "1:4: expected a fact"
+expect problem_in("a: (x or y") == "1:11: expected \"and\", \"or\" or \")\""
+expect problem_in("a: x && y") == "1:6: expected \"and\", \"or\" or the end of the line"
+expect problem_in("a: x\na: y") == "2:1: there's already a step \"a\""
+
+test "nesting stops at 1,000 levels" {
+  expect problem_in("a: {"(".repeat(1000)}x{")".repeat(1000)}") == "none"
+  expect problem_in("a: {"not ".repeat(1000)}x") == "none"
+  expect problem_in("a: {each("(", "not ").repeat(1001)}x").ends_with("is nested too deeply")
+}
+
+test "a condition that's written out means the same when it's read" (
+  generated: Condition,
+  snapshot: [Truth; 4],
+) {
+  condition = with_few_facts(generated, 4)
+
+  // The first step numbers the facts in order.
+  runbook = parse("first: f0 and f1 and f2 and f3\nsecond: {written(condition)}")
+  expect runbook.steps[1].precondition.evaluate(snapshot) == condition.evaluate(snapshot)
+}
+
+test "a damaged runbook is read or refused, with no panic" (position: u8, new_byte: u8?) {
+  var bytes = copy "# é\nstep: not (a or true) and b # why\nnext: a\n".bytes
+  at = Int(position) % bytes.size
+  if new_byte is some(byte) { bytes[at] = byte } else { bytes.truncate(at) }
+  _ = problem_in(bytes.utf8_lossy())
+}
