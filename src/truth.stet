@@ -20,3 +20,22 @@ pub fn truth_of(fact: Fact, snapshot: [Truth]) -> Truth {
 
   snapshot.get(fact) else :unknown
 }
+
+// A truth as a number, so that `and` is `min`, `not` is a change of sign, and neither branches.
+pub type Level = i8 where -1 <= it <= 1
+
+pub fn Truth.level(self) -> Level {
+  claim result == match self {
+    :no => -1
+    :unknown => 0
+    :yes => 1
+  }
+
+  i8(Int(self) - 1)
+}
+
+pub fn Truth.at_level(level: Level) -> Truth {
+  claim result.level() == level
+
+  Truth.all[Int(level) + 1]
+}
