@@ -60,6 +60,21 @@ pub fn Condition.evaluate(self, snapshot: [Truth]) -> Truth {
   }
 }
 
+// Each fact that the condition names, once.
+pub fn Condition.facts(self) -> Set<Fact> {
+  var facts = Set<Fact>()
+  @add_facts(edit facts)
+  facts
+}
+
+fn Condition.add_facts(self, edit facts: Set<Fact>) {
+  match self {
+    :fact(fact) => facts.add(fact)
+    :negation(inner) => inner.add_facts(edit facts)
+    :all(parts) | :any(parts) => for part in parts { part.add_facts(edit facts) }
+  }
+}
+
 // Whether `later` agrees with `earlier` on every fact that `earlier` knows.
 pub spec fn fills_in(later: [Truth], earlier: [Truth]) -> Bool {
   every fact, truth in earlier { truth == :unknown or truth_of(fact, later) == truth }

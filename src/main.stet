@@ -3,6 +3,8 @@ import cli
 import io
 import printf { replace_control_chars }
 import system
+import ./checker { Checker }
+import ./masks { max_facts }
 import ./recording { Snapshot }
 import ./runbook { Runbook }
 
@@ -41,13 +43,16 @@ fn run(command: Command) -> u8 {
 
 fn check(files: Files) -> u8 {
   book = read_runbook(files.runbook)
+  compiled = compile(book, files.runbook)
   snapshots = read_snapshots(files.snapshots, book)
   names = book.steps.map(step => replace_control_chars(step.name))
+  var workspace = compiled.workspace()
   io.with_stdout(
     add => for snapshot in snapshots {
+      compiled.answer(snapshot.truths, edit workspace)
       var block = "{replace_control_chars(snapshot.label)}\n"
-      for at, step in book.steps {
-        block.add("  {step.precondition.evaluate(snapshot.truths).word.pad_end(7)}  {names[at]}\n")
+      for step, answer in workspace.answers {
+        block.add("  {answer.word.pad_end(7)}  {names[step]}\n")
       }
 
       add(block)
@@ -55,6 +60,14 @@ fn check(files: Files) -> u8 {
   )
 
   0
+}
+
+fn compile(book: Runbook, file: cli.File) -> Checker {
+  Checker.compile(book.preconditions()) catch e {
+    step = book.steps[e.step]
+    problem = "\"{step.name}\" names {e.fact_count} facts, but the masks hold {max_facts}"
+    fail BadInput { message: "{file.text()}:{step.line}: {problem}" }
+  }
 }
 
 fn read_runbook(file: cli.File) -> Runbook {

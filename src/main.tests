@@ -61,6 +61,14 @@ test "bad input gets a message and no answers" with scenarios {
   })
 }
 
+test "a precondition with 65 facts is refused, and no step is answered" with scenarios {
+  with_tool(() => {
+    write_file("wide", "fine: up\n\nwide: {List.filled_by(65, i => "f{i}").join(" or ")}")
+    expect run_command("check wide facts")
+      == refusal("wide:3: \"wide\" names 65 facts, but the masks hold 64")
+  })
+}
+
 test "a name or a label can't forge a line of output" with scenarios {
   with_tool(() => {
     write_file("odd", "a\u{1b}[2Kb: false")

@@ -1,0 +1,70 @@
+// A whole runbook, compiled. It may name any number of facts, so its steps are split into runs
+// that name at most 64 between them, and each run gets a circuit and a pair of masks of its own.
+import ./circuit { Circuit }
+import ./condition { Condition }
+import ./masks { Masks, max_facts, pack }
+import ./truth { Fact, Level, Truth }
+
+pub type Checker { circuits: List<Circuit> }
+
+// All the memory that checking needs. Make it once, and use it for every snapshot.
+pub data Workspace { masks: List<Masks>, wires: List<Level>, answers: List<Truth> }
+
+pub data TooManyFacts { step: Size, fact_count: Size }
+
+// `conditions` has the precondition of each step.
+pub fn Checker.compile(conditions: [Condition]) -> Checker {
+  var circuits = List<Circuit>(), run_facts = Set<Fact>(), run_start = 0
+  for step, condition in conditions {
+    facts = condition.facts()
+    if facts.size > max_facts { fail TooManyFacts { step, fact_count: facts.size } }
+
+    run_facts_with_step = run_facts.union(facts)
+    if run_facts_with_step.size <= max_facts {
+      run_facts = run_facts_with_step
+    } else {
+      circuits.push(Circuit.compile(conditions[run_start..step], run_facts.keys()))
+      run_facts = facts
+      run_start = step
+    }
+  }
+
+  circuits.push(Circuit.compile(conditions[run_start..], run_facts.keys()))
+  Checker { circuits }
+}
+
+pub fn Checker.workspace(self) -> Workspace {
+  Workspace {
+    masks: List.filled(@circuits.size, Masks {}),
+    wires: List.filled(@circuits.map(circuit => circuit.wire_count()).max() else 0, 0),
+    answers: List.filled(@circuits.sum(circuit => circuit.answer_count()), :unknown),
+  }
+}
+
+// Leaves every step's answer in `workspace.answers`.
+pub fn Checker.answer(self, snapshot: [Truth], edit workspace: Workspace) {
+  claim never allocates
+  claim never frees
+
+  @pack(snapshot, edit workspace.masks)
+  @check(workspace.masks, edit workspace.wires, edit workspace.answers)
+}
+
+// The first half of `answer`.
+pub fn Checker.pack(self, snapshot: [Truth], edit masks: [Masks]) {
+  require masks.size == @circuits.size
+
+  for at, circuit in @circuits { masks[at] = pack(snapshot, circuit.layout) }
+}
+
+// The second half of `answer`.
+pub fn Checker.check(self, masks: [Masks], edit wires: [Level], edit answers: [Truth]) {
+  require masks.size == @circuits.size
+
+  var start = 0
+  for at, circuit in @circuits {
+    end = start + circuit.answer_count()
+    circuit.check(masks[at], edit wires, edit answers[start..end])
+    start = end
+  }
+}
