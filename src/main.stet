@@ -3,14 +3,17 @@ import cli
 import io
 import printf { replace_control_chars }
 import system
+import ./audit
 import ./checker { Checker }
 import ./masks { max_facts }
 import ./recording { Snapshot }
 import ./runbook { Runbook }
+import ./speed
 
 // Checks a runbook's preconditions against recorded snapshots of facts.
 type Command =
   | check(Files)  // answer true, false or unknown for every step
+  | bench(Files)  // time the compiled form against the plain one, and compare their answers
 
 data Files {
   runbook: cli.File,          // a line for each step, such as "restart: not up and (a or b)"
@@ -22,6 +25,7 @@ Files is cli.Cli { runbook as "RUNBOOK", snapshots as "SNAPSHOTS" }
 
 data BadInput { message: Text }
 
+const disagreement_code: u8 = 1
 const bad_input_code: u8 = 2
 const lost_output_code: u8 = 3
 
@@ -36,15 +40,20 @@ fn main() -> u8 {
 }
 
 fn run(command: Command) -> u8 {
-  match command {
-    :check(files) => check(files)
+  files = match command {
+    :check(named) | :bench(named) => named
   }
-}
 
-fn check(files: Files) -> u8 {
   book = read_runbook(files.runbook)
   compiled = compile(book, files.runbook)
   snapshots = read_snapshots(files.snapshots, book)
+  match command {
+    :check(_) => check(book, compiled, snapshots)
+    :bench(_) => bench(book, compiled, snapshots)
+  }
+}
+
+fn check(book: Runbook, compiled: Checker, snapshots: [Snapshot]) -> u8 {
   names = book.steps.map(step => replace_control_chars(step.name))
   var workspace = compiled.workspace()
   io.with_stdout(
@@ -60,6 +69,24 @@ fn check(files: Files) -> u8 {
   )
 
   0
+}
+
+fn bench(book: Runbook, compiled: Checker, snapshots: [Snapshot]) -> u8 {
+  if book.steps.is_empty() { fail BadInput { message: "there are no steps to time" } }
+  if snapshots.is_empty() { fail BadInput { message: "there are no snapshots to time" } }
+
+  times = speed.measure(book.steps, compiled, snapshots)
+  disagreements = audit.disagreements(book.steps, compiled, snapshots)
+  sizes = [
+    book.steps.size.with_noun("step", "steps"),
+    book.fact_names.size.with_noun("fact", "facts"),
+    snapshots.size.with_noun("snapshot", "snapshots"),
+  ]
+
+  io.with_stdout(
+    add => add("{sizes.join(", ")}\n\n{times.report()}\n{audit.report(disagreements)}")
+  )
+  if disagreements.is_empty() { 0 } else { disagreement_code }
 }
 
 fn compile(book: Runbook, file: cli.File) -> Checker {

@@ -64,7 +64,7 @@ test "bad input gets a message and no answers" with scenarios {
 test "a precondition with 65 facts is refused, and no step is answered" with scenarios {
   with_tool(() => {
     write_file("wide", "fine: up\n\nwide: {List.filled_by(65, i => "f{i}").join(" or ")}")
-    expect run_command("check wide facts")
+    expect run_command("{each("check", "bench")} wide facts")
       == refusal("wide:3: \"wide\" names 65 facts, but the masks hold 64")
   })
 }
@@ -74,6 +74,55 @@ test "a name or a label can't forge a line of output" with scenarios {
     write_file("odd", "a\u{1b}[2Kb: false")
     expect run_command("check odd -", input: "t\n\"now\n  true\"\n")
       == CommandResult { stdout: "now\u{fffd}  true\n  false    a\u{fffd}[2Kb\n" }
+  })
+}
+
+// The simulated clock stands still, so test/run.sh looks at real times.
+const bench_table = """
+  evaluator               ns per snapshot  speedup
+  plain                               0.0
+  compiled                            0.0  too quick to measure
+  compiled, with packing              0.0  too quick to measure
+  """
+
+test "bench reports the times, and that the answers agree" with scenarios {
+  with_tool(() => {
+    expect run_command("bench book facts") == CommandResult {
+      stdout: "2 steps, 3 facts, 2 snapshots\n\n{bench_table}\n\nNo step's answers disagree.\n",
+    }
+  })
+}
+
+// Gets the second step wrong, as the real compiler never does.
+fn bench_with_faulty_compiler() -> u8 {
+  book = runbook.parse(failover)
+  faulty = Checker.compile([book.steps[0].precondition, :any([])])
+  bench(book, faulty, recording.parse(incident, book.fact_names).snapshots)
+}
+
+fn faulty_main() -> u8 {
+  bench_with_faulty_compiler() catch _ { panic("the samples are valid") }
+}
+
+test "bench names a step that disagrees, and exits with 1" with scenarios {
+  scenarios.run(faulty_main, autostart: false, () => {
+    outcome = run_command("")
+    expect outcome.exit_code == 1
+    expect outcome.stdout.lines().last_items(2) == [
+      "The answers disagree for 1 step:",
+      "  promote: in 1 snapshot, first at 09:14 (plain unknown, compiled false)",
+    ]
+  })
+}
+
+test "with no steps or no snapshots, check succeeds and bench refuses" with scenarios {
+  with_tool(() => {
+    write_file("empty", "")
+    header = incident.lines()[0]
+    expect run_command("check empty facts") == CommandResult { stdout: "09:00\n09:14\n" }
+    expect run_command("check book -", input: header) == CommandResult {}
+    expect run_command("bench empty facts") == refusal("there are no steps to time")
+    expect run_command("bench book -", input: header) == refusal("there are no snapshots to time")
   })
 }
 

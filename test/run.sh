@@ -8,6 +8,10 @@ printf '09:14\n  unknown  promote\n' > expected
 "$PROGRAM" check book facts.csv > out
 diff expected out
 
+"$PROGRAM" bench book facts.csv > out
+grep -Eq '^plain +[1-9]' out
+grep -qx "No step's answers disagree." out
+
 code=0
 "$PROGRAM" check book missing.csv 2> err || code=$?
 [ "$code" = 2 ]
