@@ -8,9 +8,11 @@
 //
 // Nothing is multiplied out, so the number of gates grows only in step with the text. Running them
 // is one loop, with no branch that depends on the facts.
-import ./condition { Condition }
-import ./masks { Layout, MaskTest, Masks }
+import ./condition { Condition, meaning }
+import ./masks { Layout, MaskTest, Masks, signed }
 import ./truth { Level, Truth }
+
+part proofs/circuit
 
 // The gate at position i drives wire i + 1.
 type Wire = u32
@@ -25,12 +27,40 @@ data Gate {
   sign: Level = 1,
 }
 
-pub type Circuit { pub readonly layout: Layout, gates: List<Gate>, outputs: List<Wire> }
+pub type Circuit {
+  pub readonly layout: Layout,
+  pub readonly conditions: ProofOnly<List<Condition>>,
+  gates: List<Gate>,
+  outputs: List<Wire>,
+}
+  claim are_in_order(@gates)
+  claim @outputs.size == @conditions.size and every output in @outputs { output <= @gates.size }
+
+  // Whenever the gates have been run on a snapshot, each output has its condition's answer.
+  claim every run: Run {
+    if run.follows(@layout, @gates) {
+      every at, output in @outputs {
+        run.wire(output) == meaning(@conditions[at], run.snapshot).level()
+      }
+    }
+  }
 
 // `layout` has to have every fact that the conditions name.
 pub fn Circuit.compile(conditions: [Condition], take layout: Layout) -> Circuit {
+  claim result.conditions == conditions and result.layout == old layout
+
   var gates = List<Gate>(), outputs = List<Wire>()
-  for condition in conditions {
+  for done, condition in conditions {
+    invariant are_in_order(gates)
+    invariant outputs.size == done and every output in outputs { output <= gates.size }
+    invariant every run: Run {
+      if run.follows(layout, gates) {
+        every at, output in outputs {
+          run.wire(output) == meaning(conditions[at], run.snapshot).level()
+        }
+      }
+    }
+
     var gate = Gate {}
     gate.need(condition, true, layout, edit gates)
 
@@ -38,22 +68,47 @@ pub fn Circuit.compile(conditions: [Condition], take layout: Layout) -> Circuit 
     outputs.push(if gate == Gate { left: gate.left } { gate.left } else { add(edit gates, gate) })
   }
 
-  Circuit { layout, gates, outputs }
+  Circuit { layout, conditions: proof_only(conditions), gates, outputs }
 }
 
 pub fn Circuit.wire_count(self) -> Int { @gates.size + 1 }
 
-pub fn Circuit.answer_count(self) -> Size { @outputs.size }
+pub fn Circuit.answer_count(self) -> Size {
+  claim result == @conditions.size
+
+  @outputs.size
+}
 
 // Writes each condition's answer. `wires` is scratch space.
 pub fn Circuit.check(self, masks: Masks, edit wires: [Level], edit answers: [Truth]) {
   require wires.size >= @wire_count(), answers.size == @answer_count()
   claim never allocates
   claim never frees
+  claim never panics
+  claim every snapshot: List<Truth> {
+    if masks.stand_for(snapshot, @layout) {
+      every at, condition in @conditions { answers[at] == meaning(condition, snapshot) }
+    }
+  }
 
   wires[always_true] = 1
-  for at, gate in @gates { wires[at + 1] = gate.sign * gate.level(masks, wires) }
-  for at, output in @outputs { answers[at] = Truth.at_level(wires[output]) }
+  for at, gate in @gates {
+    invariant are_settled(@gates[..at], masks, wires)
+
+    wires[at + 1] = gate.sign * gate.level(masks, wires)
+  }
+
+  for at, output in @outputs {
+    invariant every i in 0..at { answers[i].level() == wires[@outputs[i]] }
+
+    answers[at] = Truth.at_level(wires[output])
+  }
+
+  prove every snapshot: List<Truth> {
+    if masks.stand_for(snapshot, @layout) {
+      Run { snapshot, masks, wires }.follows(@layout, @gates)
+    }
+  }
 }
 
 // The `and` of the gate's test and inputs, before its sign is applied.
@@ -69,6 +124,14 @@ fn Gate.need(
   layout: Layout,
   edit gates: List<Gate>,
 ) {
+  proved require @fits_after(gates)
+  claim @fits_after(gates) and (old gates).is_prefix_of(gates) and @sign == old @sign
+  claim every run: Run {
+    if run.follows(layout, gates) {
+      run.level(self) == min(run.level(old self), signed(meaning(condition, run.snapshot), wanted))
+    }
+  }
+
   match condition {
     :fact(fact) => {
       bit = layout.find(fact) else panic("the layout has every fact of the condition")
@@ -93,11 +156,37 @@ fn Gate.need_each(
   layout: Layout,
   edit gates: List<Gate>,
 ) {
-  for part in parts { @need(part, wanted, layout, edit gates) }
+  proved require @fits_after(gates)
+  claim @fits_after(gates) and (old gates).is_prefix_of(gates) and @sign == old @sign
+  claim every run: Run {
+    if run.follows(layout, gates) {
+      run.level(self) == min(run.level(old self), weakest(parts, parts.size, wanted, run.snapshot))
+    }
+  }
+
+  for at, part in parts {
+    invariant @fits_after(gates) and (old gates).is_prefix_of(gates) and @sign == old @sign
+    invariant every run: Run {
+      if run.follows(layout, gates) {
+        run.level(self) == min(run.level(old self), weakest(parts, at, wanted, run.snapshot))
+      }
+    }
+
+    @need(part, wanted, layout, edit gates)
+  }
 }
 
 // Makes this gate also need `wire`. If both inputs are taken, they move to a gate of their own.
 fn Gate.connect(edit self, wire: Wire, edit gates: List<Gate>) {
+  proved require wire <= gates.size
+  proved require @fits_after(gates)
+  claim @fits_after(gates) and (old gates).is_prefix_of(gates) and @sign == old @sign
+  claim every run: Run {
+    if are_settled(gates, run.masks, run.wires) {
+      run.level(self) == min(run.level(old self), run.wire(wire))
+    }
+  }
+
   if @right != always_true {
     @right = add(edit gates, Gate { left: @left, right: @right })
   } else {

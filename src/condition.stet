@@ -1,5 +1,5 @@
 // A precondition as a tree, and the plain evaluator that the compiled form is measured against.
-import ./truth { Fact, Truth, negate, truth_of }
+import ./truth { Fact, Truth, negate, recorded, truth_of }
 
 // `all` of nothing is true, and `any` of nothing is false.
 pub type Condition = fact(Fact) | negation(Condition) | all(List<Condition>) | any(List<Condition>)
@@ -7,7 +7,7 @@ pub type Condition = fact(Fact) | negation(Condition) | all(List<Condition>) | a
 // Kleene's three-valued logic. Both evaluators are proved to compute this.
 pub spec fn meaning(condition: Condition, snapshot: [Truth]) -> Truth {
   match condition {
-    :fact(fact) => truth_of(fact, snapshot)
+    :fact(fact) => recorded(fact, snapshot)
     :negation(inner) => negate(meaning(inner, snapshot))
     :all(parts) => {
       if any part in parts { meaning(part, snapshot) == :no } { return :no }
@@ -77,7 +77,9 @@ fn Condition.add_facts(self, edit facts: Set<Fact>) {
 
 // Whether `later` agrees with `earlier` on every fact that `earlier` knows.
 pub spec fn fills_in(later: [Truth], earlier: [Truth]) -> Bool {
-  every fact, truth in earlier { truth == :unknown or truth_of(fact, later) == truth }
+  every at, truth in earlier {
+    truth == :unknown or (at < later.size and later[at] == truth)
+  }
 }
 
 // True stays true and false stays false, whichever unknown facts are filled in, and either way.

@@ -1,5 +1,5 @@
 // Up to 64 facts as two bit masks, and a test of any number of them at once.
-import ./truth { Fact, Level, Truth, truth_of }
+import ./truth { Fact, Level, Truth, recorded, truth_of }
 
 pub const max_facts = 64
 
@@ -16,7 +16,7 @@ pub spec fn Masks.truth_at(self, bit: Bit) -> Truth {
 }
 
 pub spec fn Masks.stand_for(self, snapshot: [Truth], layout: Layout) -> Bool {
-  every bit, fact in layout { @truth_at(bit) == truth_of(fact, snapshot) }
+  every bit, fact in layout { @truth_at(bit) == recorded(fact, snapshot) }
 }
 
 pub fn pack(snapshot: [Truth], layout: Layout) -> Masks {

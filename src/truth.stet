@@ -15,8 +15,12 @@ pub table negate(truth: Truth) -> Truth {
 pub type Fact = Size
 
 // A snapshot has the truth of each fact at one moment. It says nothing of a fact past its end.
+pub spec fn recorded(fact: Fact, snapshot: [Truth]) -> Truth {
+  if fact < snapshot.size { snapshot[fact] } else { :unknown }
+}
+
 pub fn truth_of(fact: Fact, snapshot: [Truth]) -> Truth {
-  claim if fact < snapshot.size { result == snapshot[fact] } else { result == :unknown }
+  claim result == recorded(fact, snapshot)
 
   snapshot.get(fact) else :unknown
 }
