@@ -1,7 +1,7 @@
 // A whole runbook, compiled. It may name any number of facts, so its steps are split into runs
 // that name at most 64 between them, and each run gets a circuit and a pair of masks of its own.
 import ./circuit { Circuit }
-import ./condition { Condition, meaning }
+import ./condition { Condition, meaning, names }
 import ./masks { Masks, max_facts, pack }
 import ./truth { Fact, Level, Truth }
 
@@ -26,11 +26,19 @@ pub data TooManyFacts { step: Size, fact_count: Size }
 
 // `conditions` has the precondition of each step.
 pub fn Checker.compile(conditions: [Condition]) -> Checker {
+  claim fails == any condition in conditions { condition.facts().size > 64 }
   claim if succeeds { result.conditions() == conditions }
 
   var circuits = List<Circuit>(), run_facts = Set<Fact>(), run_start = 0
   for step, condition in conditions {
     invariant 0 <= run_start <= step and conditions_of(circuits) == conditions[..run_start]
+    invariant every i in 0..step { conditions[i].facts().size <= max_facts }
+    invariant run_facts.size <= max_facts
+    invariant every i in run_start..step {
+      every fact: Fact {
+        if names(conditions[i], fact) { run_facts.has(fact) }
+      }
+    }
 
     facts = condition.facts()
     if facts.size > max_facts { fail TooManyFacts { step, fact_count: facts.size } }

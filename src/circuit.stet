@@ -8,9 +8,9 @@
 //
 // Nothing is multiplied out, so the number of gates grows only in step with the text. Running them
 // is one loop, with no branch that depends on the facts.
-import ./condition { Condition, meaning }
+import ./condition { Condition, meaning, names }
 import ./masks { Layout, MaskTest, Masks, signed }
-import ./truth { Level, Truth }
+import ./truth { Fact, Level, Truth }
 
 part proofs/circuit
 
@@ -45,8 +45,14 @@ pub type Circuit {
     }
   }
 
-// `layout` has to have every fact that the conditions name.
+pub spec fn has_bits_for(layout: Layout, condition: Condition) -> Bool {
+  every fact: Fact {
+    if names(condition, fact) { layout.has(fact) }
+  }
+}
+
 pub fn Circuit.compile(conditions: [Condition], take layout: Layout) -> Circuit {
+  proved require every condition in conditions { has_bits_for(layout, condition) }
   claim result.conditions == conditions and result.layout == old layout
 
   var gates = List<Gate>(), outputs = List<Wire>()
@@ -124,7 +130,7 @@ fn Gate.need(
   layout: Layout,
   edit gates: List<Gate>,
 ) {
-  proved require @fits_after(gates)
+  proved require @fits_after(gates), has_bits_for(layout, condition)
   claim @fits_after(gates) and (old gates).is_prefix_of(gates) and @sign == old @sign
   claim every run: Run {
     if run.follows(layout, gates) {
@@ -134,7 +140,7 @@ fn Gate.need(
 
   match condition {
     :fact(fact) => {
-      bit = layout.find(fact) else panic("the layout has every fact of the condition")
+      bit = layout.find(fact) else never
       @test = @test.needing(bit, wanted)
     }
     :negation(inner) => @need(inner, not wanted, layout, edit gates)
@@ -156,7 +162,7 @@ fn Gate.need_each(
   layout: Layout,
   edit gates: List<Gate>,
 ) {
-  proved require @fits_after(gates)
+  proved require @fits_after(gates), every part in parts { has_bits_for(layout, part) }
   claim @fits_after(gates) and (old gates).is_prefix_of(gates) and @sign == old @sign
   claim every run: Run {
     if run.follows(layout, gates) {

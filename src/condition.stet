@@ -60,18 +60,38 @@ pub fn Condition.evaluate(self, snapshot: [Truth]) -> Truth {
   }
 }
 
+pub spec fn names(condition: Condition, fact: Fact) -> Bool {
+  match condition {
+    :fact(named) => named == fact
+    :negation(inner) => names(inner, fact)
+    :all(parts) | :any(parts) => any part in parts { names(part, fact) }
+  }
+}
+
 // Each fact that the condition names, once.
 pub fn Condition.facts(self) -> Set<Fact> {
+  claim every fact: Fact { result.has(fact) == names(self, fact) }
+
   var facts = Set<Fact>()
   @add_facts(edit facts)
   facts
 }
 
 fn Condition.add_facts(self, edit facts: Set<Fact>) {
+  claim every fact: Fact {
+    facts.has(fact) == ((old facts).has(fact) or names(self, fact))
+  }
+
   match self {
     :fact(fact) => facts.add(fact)
     :negation(inner) => inner.add_facts(edit facts)
-    :all(parts) | :any(parts) => for part in parts { part.add_facts(edit facts) }
+    :all(parts) | :any(parts) => for at, part in parts {
+      invariant every fact: Fact {
+        facts.has(fact) == ((old facts).has(fact) or any i in 0..at { names(parts[i], fact) })
+      }
+
+      part.add_facts(edit facts)
+    }
   }
 }
 
