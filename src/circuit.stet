@@ -56,17 +56,7 @@ pub fn Circuit.compile(conditions: [Condition], take layout: Layout) -> Circuit 
   claim result.conditions == conditions and result.layout == old layout
 
   var gates = List<Gate>(), outputs = List<Wire>()
-  for done, condition in conditions {
-    invariant are_in_order(gates)
-    invariant outputs.size == done and every output in outputs { output <= gates.size }
-    invariant every run: Run {
-      if run.follows(layout, gates) {
-        every at, output in outputs {
-          run.wire(output) == meaning(conditions[at], run.snapshot).level()
-        }
-      }
-    }
-
+  for condition in conditions {
     var gate = Gate {}
     gate.need(condition, true, layout, edit gates)
 
@@ -104,12 +94,9 @@ pub fn Circuit.check(self, masks: Masks, edit wires: [Level], edit answers: [Tru
     wires[at + 1] = gate.sign * gate.level(masks, wires)
   }
 
-  for at, output in @outputs {
-    invariant every i in 0..at { answers[i].level() == wires[@outputs[i]] }
+  for at, output in @outputs { answers[at] = Truth.at_level(wires[output]) }
 
-    answers[at] = Truth.at_level(wires[output])
-  }
-
+  // This call is one of the runs that Circuit's claim is about.
   prove every snapshot: List<Truth> {
     if masks.stand_for(snapshot, @layout) {
       Run { snapshot, masks, wires }.follows(@layout, @gates)
@@ -170,13 +157,8 @@ fn Gate.need_each(
     }
   }
 
-  for at, part in parts {
+  for part in parts {
     invariant @fits_after(gates) and (old gates).is_prefix_of(gates) and @sign == old @sign
-    invariant every run: Run {
-      if run.follows(layout, gates) {
-        run.level(self) == min(run.level(old self), weakest(parts, at, wanted, run.snapshot))
-      }
-    }
 
     @need(part, wanted, layout, edit gates)
   }

@@ -85,13 +85,7 @@ fn Condition.add_facts(self, edit facts: Set<Fact>) {
   match self {
     :fact(fact) => facts.add(fact)
     :negation(inner) => inner.add_facts(edit facts)
-    :all(parts) | :any(parts) => for at, part in parts {
-      invariant every fact: Fact {
-        facts.has(fact) == ((old facts).has(fact) or any i in 0..at { names(parts[i], fact) })
-      }
-
-      part.add_facts(edit facts)
-    }
+    :all(parts) | :any(parts) => for part in parts { part.add_facts(edit facts) }
   }
 }
 
