@@ -11,3 +11,15 @@
 4. Checking compiled steps never touches the heap.
 5. A fact that nobody recorded is unknown, and is never taken for true or false.
 6. If the two evaluators ever disagree, the benchmark names the step and doesn't exit with 0.
+
+## Other rules
+- One mistake in either file, or one refused precondition, stops the run before any answer is printed. The message gives the line.
+- A fact may be inside at most 1,000 levels of parentheses and `not`. Deeper nesting is refused, so that it can't overflow the stack.
+- Names are case-sensitive. No two steps may have the same name, and no two columns. Labels may repeat.
+- A step's name ends at the first colon, and may have a `#` anywhere but at its start. After the colon, `#` begins a comment.
+- `and`, `or`, `not`, `true`, `false` and `unknown` can't name a fact.
+- A fact with no column is always unknown, and gets a warning on standard error. A column that no precondition names is ignored, whatever it holds.
+- Both files are UTF-8. Blank lines, a byte-order mark and spaces around a name or a cell are ignored.
+- Control characters in a name or a label are printed as U+FFFD.
+- `bench` refuses a runbook with no steps, or a file with no snapshots. `check` accepts both.
+- A speedup is the ratio of the two median times. `bench` says when it's within the noise, and gives none if a time is too short to measure.
