@@ -1,5 +1,5 @@
-// A whole runbook, compiled. It may name any number of facts, so its steps are split into runs
-// that name at most 64 between them, and each run gets a circuit and a pair of masks of its own.
+// A whole runbook, compiled. It may name any number of facts, so its steps are split into groups
+// that name at most 64 between them, and each group gets a circuit and a pair of masks of its own.
 import ./circuit { Circuit }
 import ./condition { Condition, meaning, names }
 import ./masks { Masks, max_facts, pack }
@@ -29,31 +29,31 @@ pub fn Checker.compile(conditions: [Condition]) -> Checker {
   claim fails == any condition in conditions { condition.facts().size > 64 }
   claim if succeeds { result.conditions() == conditions }
 
-  var circuits = List<Circuit>(), run_facts = Set<Fact>(), run_start = 0
+  var circuits = List<Circuit>(), group_facts = Set<Fact>(), group_start = 0
   for step, condition in conditions {
-    invariant 0 <= run_start <= step and conditions_of(circuits) == conditions[..run_start]
+    invariant 0 <= group_start <= step and conditions_of(circuits) == conditions[..group_start]
     invariant every i in 0..step { conditions[i].facts().size <= max_facts }
-    invariant run_facts.size <= max_facts
-    invariant every i in run_start..step {
+    invariant group_facts.size <= max_facts
+    invariant every i in group_start..step {
       every fact: Fact {
-        if names(conditions[i], fact) { run_facts.has(fact) }
+        if names(conditions[i], fact) { group_facts.has(fact) }
       }
     }
 
     facts = condition.facts()
     if facts.size > max_facts { fail TooManyFacts { step, fact_count: facts.size } }
 
-    run_facts_with_step = run_facts.union(facts)
-    if run_facts_with_step.size <= max_facts {
-      run_facts = run_facts_with_step
+    group_facts_with_step = group_facts.union(facts)
+    if group_facts_with_step.size <= max_facts {
+      group_facts = group_facts_with_step
     } else {
-      circuits.push(Circuit.compile(conditions[run_start..step], run_facts.keys()))
-      run_facts = facts
-      run_start = step
+      circuits.push(Circuit.compile(conditions[group_start..step], group_facts.keys()))
+      group_facts = facts
+      group_start = step
     }
   }
 
-  circuits.push(Circuit.compile(conditions[run_start..], run_facts.keys()))
+  circuits.push(Circuit.compile(conditions[group_start..], group_facts.keys()))
   Checker { circuits }
 }
 
