@@ -1,7 +1,7 @@
 // Compares the compiled answers with the plain evaluator's.
 import printf { replace_control_chars }
 import ./checker { Checker }
-import ./recording { Snapshot }
+import ./segment { Snapshot }
 import ./runbook { Step }
 import ./truth { Truth }
 

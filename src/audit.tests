@@ -5,8 +5,8 @@ import ./runbook
 fn report_when_compiled_as(compiled_text: Str) -> Text {
   book = runbook.parse("page: a\nwait: a or b\nstop: a and b")
   checker = Checker.compile(runbook.parse(compiled_text).preconditions())
-  recorded = recording.parse("t,a,b\n1,true,true\n2,true,\n3,false,true\n", book.fact_names)
-  report(disagreements(book.steps, checker, recorded.snapshots))
+  recorded = recording.parse("t,a,b\n1,true,true\n2,true,\n3,false,true\n", book.fact_names, 2)
+  report(disagreements(book.steps, checker, recorded.snapshots()))
 }
 
 expect report_when_compiled_as("page: a\nwait: a or b\nstop: a and b")

@@ -6,7 +6,7 @@ import system
 import ./audit
 import ./checker { Checker }
 import ./masks { max_facts }
-import ./recording { Snapshot }
+import ./recording { Recording }
 import ./runbook { Runbook }
 import ./speed
 
@@ -46,33 +46,36 @@ fn run(command: Command) -> u8 {
 
   book = read_runbook(files.runbook)
   compiled = compile(book, files.runbook)
-  snapshots = read_snapshots(files.snapshots, book)
+  recorded = read_recording(files.snapshots, book)
   match command {
-    :check(_) => check(book, compiled, snapshots)
-    :bench(_) => bench(book, compiled, snapshots)
+    :check(_) => check(book, compiled, recorded)
+    :bench(_) => bench(book, compiled, recorded)
   }
 }
 
-fn check(book: Runbook, compiled: Checker, snapshots: [Snapshot]) -> u8 {
+fn check(book: Runbook, compiled: Checker, recorded: Recording) -> u8 {
   names = book.steps.map(step => replace_control_chars(step.name))
   var workspace = compiled.workspace()
   io.with_stdout(
-    add => for snapshot in snapshots {
-      compiled.answer(snapshot.truths, edit workspace)
-      var block = "{replace_control_chars(snapshot.label)}\n"
-      for step, answer in workspace.answers {
-        block.add("  {answer.word.pad_end(7)}  {names[step]}\n")
-      }
+    add => for segment in recorded.segments {
+      for snapshot in segment.snapshots() {
+        compiled.answer(snapshot.truths, edit workspace)
+        var block = "{snapshot.label}\n"
+        for step, answer in workspace.answers {
+          block.add("  {answer.word.pad_end(7)}  {names[step]}\n")
+        }
 
-      add(block)
+        add(block)
+      }
     }
   )
 
   0
 }
 
-fn bench(book: Runbook, compiled: Checker, snapshots: [Snapshot]) -> u8 {
+fn bench(book: Runbook, compiled: Checker, recorded: Recording) -> u8 {
   if book.steps.is_empty() { fail BadInput { message: "there are no steps to time" } }
+  snapshots = recorded.snapshots()
   if snapshots.is_empty() { fail BadInput { message: "there are no snapshots to time" } }
 
   times = speed.measure(book.steps, compiled, snapshots)
@@ -103,9 +106,12 @@ fn read_runbook(file: cli.File) -> Runbook {
   }
 }
 
-fn read_snapshots(file: cli.FileOrDash, book: Runbook) -> List<Snapshot> {
+// A segment is a core's unit of work, so this gives each about half a million answers.
+fn segment_capacity(book: Runbook) -> Size { ((1 << 19) / max(book.steps.size, 1)).clamp(8, 4096) }
+
+fn read_recording(file: cli.FileOrDash, book: Runbook) -> Recording {
   text = read_text(file.path(), file.text())
-  recorded = recording.parse(text, book.fact_names) catch e {
+  recorded = recording.parse(text, book.fact_names, segment_capacity(book)) catch e {
     fail BadInput { message: "{file.text()}:{e.line}: {e.message}" }
   }
 
@@ -114,7 +120,7 @@ fn read_snapshots(file: cli.FileOrDash, book: Runbook) -> List<Snapshot> {
     _ = report(0, "{file.text()} has no column for {name}, so it's always unknown")
   }
 
-  take recorded.snapshots
+  recorded
 }
 
 // Reads standard input if there's no path.

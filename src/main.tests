@@ -97,7 +97,7 @@ test "bench reports the times, and that the answers agree" with scenarios {
 fn bench_with_faulty_compiler() -> u8 {
   book = runbook.parse(failover)
   faulty = Checker.compile([book.steps[0].precondition, :any([])])
-  bench(book, faulty, recording.parse(incident, book.fact_names).snapshots)
+  bench(book, faulty, recording.parse(incident, book.fact_names, 2))
 }
 
 fn faulty_main() -> u8 {

@@ -3,39 +3,48 @@
 //     time,primary_up,replica_up
 //     09:14,false,unknown
 import csv
+import printf { replace_control_chars }
+import ./segment { Segment, Snapshot, Writer }
 import ./truth { Fact, Truth }
 
-pub data Snapshot { label: Text, truths: List<Truth> }
-
 // `missing_facts` names the facts that have no column, and so are unknown in every snapshot.
-pub data Recording { snapshots: List<Snapshot>, missing_facts: List<Text> }
+// The labels are safe to print.
+pub data Recording { segments: List<Segment>, missing_facts: List<Text> }
+
+pub fn Recording.count(self) -> Int { @segments.sum(segment => segment.count) }
+
+pub fn Recording.snapshots(self) -> List<Snapshot> {
+  @segments.flat_map(segment => segment.snapshots())
+}
 
 pub data InvalidRow { line: Int, message: Text }
 
 // Each snapshot has a truth for each of `fact_names`, in that order. Other columns are ignored.
-pub fn parse(text: Str, fact_names: Set<Text>) -> Recording {
-  read_rows(text, fact_names) catch csv.ParseError(e) {
+// A segment gets up to `capacity` snapshots.
+pub fn parse(text: Str, fact_names: Set<Text>, capacity: Size) -> Recording {
+  read_rows(text, fact_names, capacity) catch csv.ParseError(e) {
     fail InvalidRow { line: e.line, message: "{e.kind.message()}" }
   }
 }
 
-fn read_rows(text: Str, fact_names: Set<Text>) -> Recording {
+fn read_rows(text: Str, fact_names: Set<Text>, capacity: Size) -> Recording {
   var reader = csv.named_reader(text, ',')
   reader.rename_columns(name => name.trim())
   columns = fact_columns(reader.names, fact_names)
 
-  var snapshots = List<Snapshot>()
+  var writer = Writer.new(fact_names.size, capacity)
   while reader.next() {
-    var truths = List.filled(fact_names.size, Truth.unknown)
     for fact, column in columns {
       cell = reader.row[column].trim()
-      truths[fact] = parse_cell(cell) else fail InvalidRow {
+      truth = parse_cell(cell) else fail InvalidRow {
         line: reader.line,
         message: "{reader.names[column]} is \"{cell}\", but must be true, false, unknown or empty",
       }
+
+      writer.set(fact, truth)
     }
 
-    snapshots.push(Snapshot { label: reader.row[0].trim(), truths })
+    writer.end_snapshot(replace_control_chars(reader.row[0].trim()))
   }
 
   var missing_facts = List<Text>()
@@ -43,7 +52,7 @@ fn read_rows(text: Str, fact_names: Set<Text>) -> Recording {
     if not columns.has(fact) { missing_facts.push(fact_names.key_at(fact)) }
   }
 
-  Recording { snapshots, missing_facts }
+  Recording { segments: writer.finish(), missing_facts }
 }
 
 fn fact_columns(header: [Text], fact_names: Set<Text>) -> Map<Fact, Size> {

@@ -1,4 +1,4 @@
-fn read_a_and_b(text: Str) -> Recording { parse(text, Set<Text>.of(["a", "b"])) }
+fn read_a_and_b(text: Str) -> Recording { parse(text, Set<Text>.of(["a", "b"]), 2) }
 
 fn problem_in(text: Str) -> Text {
   _ = read_a_and_b(text) catch InvalidRow(e) { return "{e.line}: {e.message}" }
@@ -6,25 +6,24 @@ fn problem_in(text: Str) -> Text {
 }
 
 test "columns are matched by name, and the others are ignored" {
-  expect read_a_and_b("time, b ,load,a\r\n\"9, or so\", true ,0.7,false\r\n") == Recording {
-    snapshots: [Snapshot { label: "9, or so", truths: [:no, :yes] }],
-    missing_facts: [],
-  }
+  recording = read_a_and_b("time, b ,load,a\r\n\"9, or so\", true ,0.7,false\r\n")
+  expect recording.snapshots() == [Snapshot { label: "9, or so", truths: [:no, :yes] }]
+  expect recording.missing_facts == []
 }
 
 test "a fact that wasn't recorded is unknown" {
   recording = read_a_and_b("time,b\n1,\n2,unknown\n3,true\n")
   expect recording.missing_facts == ["a"]
-  expect recording.snapshots.map(snapshot => snapshot.truths)
+  expect recording.snapshots().map(snapshot => snapshot.truths)
     == [[:unknown, :unknown], [:unknown, :unknown], [:unknown, :yes]]
 }
 
 test "the labels are never read as a fact" {
   recording = read_a_and_b("a,b\ntrue,true\n")
-  expect recording.missing_facts == ["a"] and recording.snapshots[0].truths == [:unknown, :yes]
+  expect recording.missing_facts == ["a"] and recording.snapshots()[0].truths == [:unknown, :yes]
 }
 
-expect read_a_and_b("").snapshots == []
+expect read_a_and_b("").snapshots() == []
 
 expect problem_in("t,a\n1,true\n2,yes")
   == "3: a is \"yes\", but must be true, false, unknown or empty"
@@ -34,7 +33,7 @@ expect problem_in("t,a, a\n1,true,false") == "1: two columns have the same name"
 
 test "snapshots that are written out read back" (rows: List<(Truth, Truth)>) {
   text = "time,b,a\n" + rows.map(((a, b)) => "now,{b.word},{a.word}\n").join("")
-  expect read_a_and_b(text).snapshots.map(snapshot => (snapshot.truths[0], snapshot.truths[1]))
+  expect read_a_and_b(text).snapshots().map(snapshot => (snapshot.truths[0], snapshot.truths[1]))
     == rows
 }
 

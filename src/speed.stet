@@ -3,7 +3,7 @@ import unicode
 import extra/timing
 import ./checker { Checker }
 import ./masks { Masks }
-import ./recording { Snapshot }
+import ./segment { Snapshot }
 import ./runbook { Step }
 import ./truth { Truth }
 
