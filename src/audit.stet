@@ -1,49 +1,52 @@
 // Compares the compiled answers with the plain evaluator's.
 import printf { replace_control_chars }
-import ./checker { Checker }
-import ./segment { Snapshot }
 import ./runbook { Step }
 import ./truth { Truth }
 
 // How often the two differ on one step, and where they first do.
-pub data Disagreement { step: Text, count: Int, first_label: Text, plain: Truth, compiled: Truth }
+data Disagreement { count: Int, first_label: Text, plain: Truth, compiled: Truth }
 
-// Returns them in the order of the steps.
-pub fn disagreements(steps: [Step], checker: Checker, snapshots: [Snapshot]) -> List<Disagreement> {
-  var by_step = List<Disagreement?>.filled(steps.size, none)
-  var workspace = checker.workspace()
-  for snapshot in snapshots {
-    checker.answer(snapshot.truths, edit workspace)
-    for at, step in steps {
-      plain = step.precondition.evaluate(snapshot.truths)
-      compiled = workspace.answers[at]
-      if plain == compiled { continue }
+pub type Findings { by_step: Map<Size, Disagreement> }
 
-      if edit by_step[at] is some(earlier) {
-        earlier.count += 1
-      } else {
-        by_step[at] = Disagreement {
-          step: step.name,
-          count: 1,
-          first_label: snapshot.label,
-          plain,
-          compiled,
-        }
-      }
-    }
+pub fn Findings.new() -> Findings { Findings { by_step: Map() } }
+
+pub fn Findings.is_empty(self) -> Bool { @by_step.is_empty() }
+
+// Takes in one snapshot's answers, which have to come after those of the snapshots before it.
+pub fn Findings.compare(edit self, plain: [Truth], compiled: [Truth], label: fn() -> Text) {
+  require plain.size == compiled.size
+
+  if plain == compiled { return }
+  for step, answer in plain {
+    if answer == compiled[step] { continue }
+    edit found = @by_step.get_or_insert_by(step, () => Disagreement {
+      count: 0,
+      first_label: label(),
+      plain: answer,
+      compiled: compiled[step],
+    })
+
+    found.count += 1
   }
-
-  by_step.filter_map(found => found)
 }
 
-pub fn report(found: [Disagreement]) -> Text {
-  if found.is_empty() { return "No step's answers disagree.\n" }
+// Takes in what was found in a later part of the recording.
+pub fn Findings.add(edit self, later: Findings) {
+  for step, found in later.by_step {
+    @by_step.get_or_insert(step, Disagreement { ..found, count: 0 }).count += found.count
+  }
+}
 
-  var text = "The answers disagree for {found.size.with_noun("step", "steps")}:\n"
-  for one in found {
+// Lists them in the order of the steps.
+pub fn Findings.report(self, steps: [Step]) -> Text {
+  if @is_empty() { return "No step's answers disagree.\n" }
+
+  var text = "The answers disagree for {@by_step.size.with_noun("step", "steps")}:\n"
+  for at, step in steps {
+    one = @by_step.get(at) else continue
     where_found = "in {one.count.with_noun("snapshot", "snapshots")}, first at {one.first_label}"
     answers = "plain {one.plain.word}, compiled {one.compiled.word}"
-    text.add("  {replace_control_chars("{one.step}: {where_found} ({answers})")}\n")
+    text.add("  {replace_control_chars("{step.name}: {where_found} ({answers})")}\n")
   }
 
   text

@@ -3,12 +3,11 @@ import cli
 import io
 import printf { replace_control_chars }
 import system
-import ./audit
 import ./checker { Checker }
 import ./masks { max_facts }
 import ./recording { Recording }
 import ./runbook { Runbook }
-import ./speed
+import ./trial
 
 // Checks a runbook's preconditions against recorded snapshots of facts.
 type Command =
@@ -75,21 +74,18 @@ fn check(book: Runbook, compiled: Checker, recorded: Recording) -> u8 {
 
 fn bench(book: Runbook, compiled: Checker, recorded: Recording) -> u8 {
   if book.steps.is_empty() { fail BadInput { message: "there are no steps to time" } }
-  snapshots = recorded.snapshots()
-  if snapshots.is_empty() { fail BadInput { message: "there are no snapshots to time" } }
+  if recorded.count() == 0 { fail BadInput { message: "there are no snapshots to time" } }
 
-  times = speed.measure(book.steps, compiled, snapshots)
-  disagreements = audit.disagreements(book.steps, compiled, snapshots)
+  outcome = trial.run(book.steps, compiled, recorded)
   sizes = [
     book.steps.size.with_noun("step", "steps"),
     book.fact_names.size.with_noun("fact", "facts"),
-    snapshots.size.with_noun("snapshot", "snapshots"),
+    recorded.count().with_noun("snapshot", "snapshots"),
   ]
 
-  io.with_stdout(
-    add => add("{sizes.join(", ")}\n\n{times.report()}\n{audit.report(disagreements)}")
-  )
-  if disagreements.is_empty() { 0 } else { disagreement_code }
+  findings = outcome.findings.report(book.steps)
+  io.with_stdout(add => add("{sizes.join(", ")}\n\n{outcome.times.report()}\n{findings}"))
+  if outcome.findings.is_empty() { 0 } else { disagreement_code }
 }
 
 fn compile(book: Runbook, file: cli.File) -> Checker {

@@ -139,6 +139,13 @@ fn LabelReader.long_count(edit self) -> Int {
   Int(leb128.read(@edits, edit @at) else panic("a Writer wrote this"))
 }
 
+// The label of the snapshot at `position`, which takes reading all the earlier ones.
+pub fn Segment.label(self, position: Size) -> Text {
+  var labels = @label_reader()
+  for _ in 0..=position { labels.next() }
+  labels.label.utf8_lossy()
+}
+
 // Writes every snapshot out in full.
 pub fn Segment.snapshots(self) -> List<Snapshot> {
   var changes = @change_reader(), labels = @label_reader(), truths = copy @start

@@ -11,13 +11,53 @@ import ./truth { Truth }
 // `with_packing` from the same list of truths as `plain`.
 pub data Times { plain: timing.Case, compiled: timing.Case, with_packing: timing.Case }
 
+const plain_name = "plain"
+const compiled_name = "compiled"
+const with_packing_name = "compiled, with packing"
+
+const rounds = 25
+
+// How long a few snapshots in a row took.
+pub data Lap { snapshots: Size, plain_ns: Int, packing_ns: Int, checking_ns: Int }
+
+const min_laps_per_round = 4
+
+// The most that reading the clock, and its resolution, may add to a lap.
+const lap_overhead_ns = 100.0
+
+// Deals the laps out to the rounds in turn, so that each round has some from all through the
+// recording. Returns none if there are too few for that.
+pub fn from_laps(laps: [Lap]) -> Times? {
+  if laps.size < rounds * min_laps_per_round { return none }
+  Times {
+    plain: case_of(plain_name, laps, lap => lap.plain_ns),
+    compiled: case_of(compiled_name, laps, lap => lap.checking_ns),
+    with_packing: case_of(with_packing_name, laps, lap => lap.packing_ns + lap.checking_ns),
+  }
+}
+
+fn case_of(name: Str, laps: [Lap], time_of: fn(Lap) -> Int) -> timing.Case {
+  samples_ns = List.filled_by(rounds, round => {
+    var time = 0, snapshots = 0
+    for at in round..laps.size by rounds {
+      time += time_of(laps[at])
+      snapshots += laps[at].snapshots
+    }
+
+    F64(time) / F64(snapshots)
+  })
+
+  overhead_ns = lap_overhead_ns * F64(laps.size) / F64(laps.sum(lap => lap.snapshots))
+  timing.Case { name, samples_ns, overhead_ns }
+}
+
 // A timed call returns the answer of `returned_step`. The optimizer can't see which step that is,
 // so it can't skip any.
 data Input { truths: [Truth], masks: List<Masks>, returned_step: Size }
 
-const rounds = 25
-
-pub fn measure(steps: [Step], checker: Checker, snapshots: [Snapshot]) -> Times {
+// Times a recording that's too short to share out among the rounds, by going over all of it in
+// each.
+pub fn by_repeating(steps: [Step], checker: Checker, snapshots: [Snapshot]) -> Times {
   require not steps.is_empty(), not snapshots.is_empty()
 
   var workspace = checker.workspace(), prepared = List<Input>()
@@ -31,21 +71,18 @@ pub fn measure(steps: [Step], checker: Checker, snapshots: [Snapshot]) -> Times 
   }
 
   inputs = timing.inputs(prepared)
-  timed = timing.run(timing.Options { rounds }, (edit bench) => {
-    bench.time("plain", inputs, input => {
-      for at, step in steps {
-        workspace.answers[at] = step.precondition.evaluate(input.truths)
-      }
-
+  timed = timing.run(timing.Options { rounds, time_per_case: 100ms }, (edit bench) => {
+    bench.time(plain_name, inputs, input => {
+      answer_plainly(steps, input.truths, edit workspace.answers)
       workspace.answers[input.returned_step]
     })
 
-    bench.time("compiled", inputs, input => {
+    bench.time(compiled_name, inputs, input => {
       checker.check(input.masks, edit workspace.wires, edit workspace.answers)
       workspace.answers[input.returned_step]
     })
 
-    bench.time("compiled, with packing", inputs, input => {
+    bench.time(with_packing_name, inputs, input => {
       checker.answer(input.truths, edit workspace)
       workspace.answers[input.returned_step]
     })
@@ -53,6 +90,10 @@ pub fn measure(steps: [Step], checker: Checker, snapshots: [Snapshot]) -> Times 
 
   [plain, compiled, with_packing] = timed.cases else panic("three cases were timed")
   Times { plain, compiled, with_packing }
+}
+
+pub fn answer_plainly(steps: [Step], truths: [Truth], edit answers: [Truth]) {
+  for at, step in steps { answers[at] = step.precondition.evaluate(truths) }
 }
 
 pub fn Times.report(self) -> Text {

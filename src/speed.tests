@@ -19,3 +19,27 @@ test "the speedup is the plain time over the compiled time" {
 
 expect speedup(steady("compiled", 100.0), steady("plain", 101.0)) == "1.01x, within the noise"
 expect speedup(steady("compiled", 1.5), steady("plain", 100.0)) == "too quick to measure"
+
+fn steady_laps(count: Size) -> List<Lap> {
+  List.filled(count, Lap { snapshots: 10, plain_ns: 12_000, packing_ns: 500, checking_ns: 1000 })
+}
+
+expect from_laps(steady_laps(99)) is none
+
+test "laps give the time for one snapshot, and one that's interrupted doesn't count" {
+  var laps = steady_laps(each(100, 113))
+  laps[7].checking_ns = 5_000_000
+  laps.push(Lap { snapshots: 1, plain_ns: 1200, packing_ns: 50, checking_ns: 100 })
+  expect from_laps(laps)?.report().lines() == [
+    "evaluator               ns per snapshot  speedup",
+    "plain                           1,200.0",
+    "compiled                          100.0  12.00x",
+    "compiled, with packing            150.0  8.00x",
+  ]
+}
+
+test "every round has laps from all through the recording" {
+  var laps = steady_laps(100)
+  for edit lap in laps[..25] { lap.plain_ns = 52_000 }
+  expect from_laps(laps)?.plain.median() == 2200.0
+}

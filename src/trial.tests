@@ -1,12 +1,14 @@
 import ./recording
 import ./runbook
 
+const three_rows = "1,true,true\n2,true,\n3,false,true\n"
+
 // The real compiler never disagrees, so this stands in a checker that's made from other text.
-fn report_when_compiled_as(compiled_text: Str) -> Text {
+fn report_when_compiled_as(compiled_text: Str, rows: Str = three_rows, capacity: Size = 2) -> Text {
   book = runbook.parse("page: a\nwait: a or b\nstop: a and b")
   checker = Checker.compile(runbook.parse(compiled_text).preconditions())
-  recorded = recording.parse("t,a,b\n1,true,true\n2,true,\n3,false,true\n", book.fact_names, 2)
-  report(disagreements(book.steps, checker, recorded.snapshots()))
+  recorded = recording.parse("t,a,b\n{rows}", book.fact_names, capacity)
+  run(book.steps, checker, recorded).findings.report(book.steps)
 }
 
 expect report_when_compiled_as("page: a\nwait: a or b\nstop: a and b")
@@ -17,5 +19,14 @@ test "each step that disagrees is listed once, with its first example" {
     "The answers disagree for 2 steps:",
     "  wait: in 2 snapshots, first at 2 (plain true, compiled unknown)",
     "  stop: in 1 snapshot, first at 2 (plain unknown, compiled true)",
+  ]
+}
+
+test "a disagreement is found in whichever lap or segment it's in" {
+  odd_row = each(0, 255, 256, 299, 300, 399)
+  rows = List.filled_by(400, row => "{row},true,{row != odd_row}\n").join("")
+  expect report_when_compiled_as("page: a\nwait: a or b\nstop: a", rows, each(3, 300)).lines() == [
+    "The answers disagree for 1 step:",
+    "  stop: in 1 snapshot, first at {odd_row} (plain false, compiled true)",
   ]
 }
