@@ -1,10 +1,10 @@
-// A precondition as a tree, and the plain evaluator that the compiled form is measured against.
+// A precondition as it was written, and what it means.
 import ./truth { Fact, Truth, negate, recorded, truth_of }
 
 // `all` of nothing is true, and `any` of nothing is false.
 pub type Condition = fact(Fact) | negation(Condition) | all(List<Condition>) | any(List<Condition>)
 
-// Kleene's three-valued logic. Both evaluators are proved to compute this.
+// Kleene's three-valued logic. Every evaluator has to compute this.
 pub spec fn meaning(condition: Condition, snapshot: [Truth]) -> Truth {
   match condition {
     :fact(fact) => recorded(fact, snapshot)
@@ -20,7 +20,7 @@ pub spec fn meaning(condition: Condition, snapshot: [Truth]) -> Truth {
   }
 }
 
-// Walks the tree, and skips the rest of an `all` or an `any` as soon as one part settles it.
+// The simplest evaluator, which the tests compare the compiled form and plain.Tree with.
 pub fn Condition.evaluate(self, snapshot: [Truth]) -> Truth {
   claim result == meaning(self, snapshot)
 

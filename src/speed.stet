@@ -3,8 +3,8 @@ import unicode
 import extra/timing
 import ./checker { Checker }
 import ./masks { Masks }
+import ./plain { Tree }
 import ./segment { Snapshot }
-import ./runbook { Step }
 import ./truth { Truth }
 
 // Each is the time to answer every step for one snapshot. `compiled` starts from the masks, and
@@ -57,7 +57,7 @@ data Input { truths: [Truth], masks: List<Masks>, returned_step: Size }
 
 // Times a recording that's too short to share out among the rounds, by going over all of it in
 // each.
-pub fn by_repeating(steps: [Step], checker: Checker, snapshots: [Snapshot]) -> Times {
+pub fn by_repeating(steps: [Tree], checker: Checker, snapshots: [Snapshot]) -> Times {
   require not steps.is_empty(), not snapshots.is_empty()
 
   var workspace = checker.workspace(), prepared = List<Input>()
@@ -92,8 +92,8 @@ pub fn by_repeating(steps: [Step], checker: Checker, snapshots: [Snapshot]) -> T
   Times { plain, compiled, with_packing }
 }
 
-pub fn answer_plainly(steps: [Step], truths: [Truth], edit answers: [Truth]) {
-  for at, step in steps { answers[at] = step.precondition.evaluate(truths) }
+pub fn answer_plainly(steps: [Tree], truths: [Truth], edit answers: [Truth]) {
+  for at, step in steps { answers[at] = step.evaluate(truths) }
 }
 
 pub fn Times.report(self) -> Text {

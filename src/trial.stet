@@ -3,6 +3,7 @@ import cores
 import ./audit { Findings }
 import ./checker { Checker }
 import ./masks { Masks }
+import ./plain { Tree }
 import ./recording { Recording }
 import ./runbook { Step }
 import ./segment { Segment }
@@ -14,16 +15,17 @@ pub data Outcome { times: Times, findings: Findings }
 pub fn run(steps: [Step], checker: Checker, recorded: Recording) -> Outcome {
   require not steps.is_empty(), recorded.count() > 0
 
+  trees = steps.map(step => Tree.of(step.precondition))
   var laps = List<Lap>(), findings = Findings.new()
   for (more_laps, found) in cores.map(
     recorded.segments,
-    segment => run_on(segment, steps, checker),
+    segment => run_on(segment, trees, checker),
   ) {
     laps.extend(more_laps)
     findings.add(found)
   }
 
-  times = speed.from_laps(laps) else speed.by_repeating(steps, checker, recorded.snapshots())
+  times = speed.from_laps(laps) else speed.by_repeating(trees, checker, recorded.snapshots())
   Outcome { times, findings }
 }
 
@@ -33,7 +35,7 @@ fn lap_size(step_count: Size) -> Size { ((1 << 15) / max(step_count, 1)).clamp(1
 // One snapshot of a lap, with room for all that's worked out from it.
 data Slot { truths: List<Truth>, masks: List<Masks>, plain: List<Truth>, compiled: List<Truth> }
 
-fn run_on(segment: Segment, steps: [Step], checker: Checker) -> (List<Lap>, Findings) {
+fn run_on(segment: Segment, steps: [Tree], checker: Checker) -> (List<Lap>, Findings) {
   var workspace = checker.workspace(), truths = copy segment.start
   var slots = List.filled(min(lap_size(steps.size), segment.count), Slot {
     truths,
