@@ -1,9 +1,9 @@
 // A whole runbook, compiled. It may name any number of facts, so its steps are split into groups
 // that name at most 64 between them, and each group gets a circuit and a pair of masks of its own.
-import ./circuit { Circuit }
-import ./condition { Condition, meaning, names }
+import ./circuit { Circuit, Levels }
+import ./condition { Condition, names }
 import ./masks { Masks, max_facts, pack }
-import ./truth { Fact, Level, Truth }
+import ./truth { Fact, Truth }
 
 pub type Checker { circuits: List<Circuit> }
 
@@ -20,7 +20,7 @@ pub spec fn Checker.is_packing(self, masks: [Masks], snapshot: [Truth]) -> Bool 
 }
 
 // All the memory that checking needs. Make it once, and use it for every snapshot.
-pub data Workspace { masks: List<Masks>, wires: List<Level>, answers: List<Truth> }
+pub data Workspace { masks: List<Masks>, carries: List<Levels>, levels: List<Levels> }
 
 pub data TooManyFacts { step: Size, fact_count: Size }
 
@@ -60,22 +60,31 @@ pub fn Checker.compile(conditions: [Condition]) -> Checker {
 pub fn Checker.workspace(self) -> Workspace {
   Workspace {
     masks: List.filled(@circuits.size, Masks {}),
-    wires: List.filled(@circuits.map(circuit => circuit.wire_count()).max() else 0, 0),
-    answers: List.filled(@circuits.sum(circuit => circuit.answer_count()), :unknown),
+    carries: List.filled(@circuits.map(circuit => circuit.depth).max() else 0, Levels {}),
+    levels: List.filled(@circuits.sum(circuit => circuit.word_count()), Levels {}),
   }
 }
 
-// Leaves every step's answer in `workspace.answers`.
+// Leaves every step's answer in `workspace.levels`, for `answers` or `each_change` to read.
 pub fn Checker.answer(self, snapshot: [Truth], edit workspace: Workspace) {
-  claim every step, condition in @conditions() {
-    step < workspace.answers.size and workspace.answers[step] == condition.evaluate(snapshot)
-  }
-
   claim never allocates
   claim never frees
 
   @pack(snapshot, edit workspace.masks)
-  @check(workspace.masks, edit workspace.wires, edit workspace.answers)
+  @check(workspace.masks, edit workspace.carries, edit workspace.levels)
+}
+
+tested claim every conditions: List<Condition>, snapshot: List<Truth> {
+  if every condition in conditions { condition.facts().size <= 64 } {
+    compiled_answers(conditions, snapshot) == conditions.map(one => one.evaluate(snapshot))
+  }
+}
+
+spec fn compiled_answers(conditions: [Condition], snapshot: [Truth]) -> List<Truth> {
+  checker = Checker.compile(conditions) catch _ { return [] }
+  var workspace = checker.workspace()
+  checker.answer(snapshot, edit workspace)
+  checker.answers(workspace.levels)
 }
 
 // The first half of `answer`.
@@ -87,28 +96,42 @@ pub fn Checker.pack(self, snapshot: [Truth], edit masks: [Masks]) {
 }
 
 // The second half of `answer`.
-pub fn Checker.check(self, masks: [Masks], edit wires: [Level], edit answers: [Truth]) {
+pub fn Checker.check(self, masks: [Masks], edit carries: [Levels], edit levels: [Levels]) {
   require masks.size == @circuits.size
-  claim @conditions().size <= answers.size
-  claim every snapshot: List<Truth> {
-    if @is_packing(masks, snapshot) {
-      every step, condition in @conditions() { answers[step] == meaning(condition, snapshot) }
-    }
-  }
 
   var start = 0
   for at, circuit in @circuits {
-    invariant start == conditions_of(@circuits[..at]).size and start <= answers.size
-    invariant every snapshot: List<Truth> {
-      if @is_packing(masks, snapshot) {
-        every step, condition in conditions_of(@circuits[..at]) {
-          answers[step] == meaning(condition, snapshot)
-        }
-      }
-    }
-
-    end = start + circuit.answer_count()
-    circuit.check(masks[at], edit wires, edit answers[start..end])
+    end = start + circuit.word_count()
+    circuit.check(masks[at], edit carries, edit levels[start..end])
     start = end
   }
+}
+
+// Calls `change` with each step whose answer has changed, and its new answer. In a new workspace's
+// levels, every answer is true.
+pub inline fn Checker.each_change(
+  self,
+  before: [Levels],
+  after: [Levels],
+  change: fn(Size, Truth),
+) {
+  var start = 0, first_step = 0
+  for circuit in @circuits {
+    end = start + circuit.word_count()
+    circuit.each_change(before[start..end], after[start..end], (at, answer) => {
+      change(first_step + at, answer)
+    })
+
+    start = end
+    first_step += circuit.answer_count
+  }
+}
+
+pub fn Checker.answers(self, levels: [Levels]) -> List<Truth> {
+  var answers = List.filled(@circuits.sum(circuit => circuit.answer_count), Truth.yes)
+  @each_change(List.filled(levels.size, Levels {}), levels, (step, answer) => {
+    answers[step] = answer
+  })
+
+  answers
 }

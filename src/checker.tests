@@ -12,7 +12,7 @@ fn answers_of(conditions: [Condition], snapshot: [Truth]) -> List<Truth> {
   // What's left from another snapshot mustn't matter.
   checker.answer(snapshot.map(negate), edit workspace)
   checker.answer(snapshot, edit workspace)
-  take workspace.answers
+  checker.answers(workspace.levels)
 }
 
 expect answers_of([], []) == []
@@ -35,7 +35,7 @@ test "a fact that's named twice counts once" {
 
 test "steps share masks until their facts don't fit" {
   steps: List<Condition> = [:all(facts_from(0, 40)), :all(facts_from(24, 40)), :fact(64), :fact(0)]
-  expect Checker.compile(steps).circuits.map(circuit => circuit.answer_count()) == [2, 2]
+  expect Checker.compile(steps).circuits.map(circuit => circuit.answer_count) == [2, 2]
 }
 
 type Width = Int where 0 <= it <= 56

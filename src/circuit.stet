@@ -1,49 +1,44 @@
 // Conditions on up to 64 facts, compiled to a flat list of gates.
 //
-// A gate is the `and` of a mask test and two earlier gates, and may negate that. An `or` is the
-// negation of an `and` of opposites. So `a and not b and (c or d)` is two gates:
+// A gate is the `and` of a mask test and the opposite of each of its inputs, which are other gates.
+// An `or` is the opposite of an `and` of opposites. So `a and not b and (c or d)` is two gates:
 //
-//     wire 1 = not (needs c false, d false)
-//     wire 2 = (needs a true, b false) and wire 1
+//     gate 0, depth 1 = needs c false, d false
+//     gate 1, depth 0 = (needs a true, b false) and not gate 0
 //
-// Nothing is multiplied out, so the number of gates grows only in step with the text. Running them
-// is one loop, with no branch that depends on the facts.
-import ./condition { Condition, meaning, names }
-import ./masks { Layout, MaskTest, Masks, signed }
-import ./truth { Fact, Level, Truth }
+// Nothing is multiplied out, so the number of gates grows only in step with the text. They run 64
+// at a time, with a bit for each in a word, and with no branch that depends on the facts.
+import masks as bit_masks { clear_first_set_bit, first_set_bit }
+import ./condition { Condition, names }
+import ./masks { Layout, MaskTest, MaskTests, Masks, tests_at_once }
+import ./truth { Fact, Truth }
 
-part proofs/circuit
+// A gate comes just after its inputs and all that feeds them, and its depth is one less than
+// theirs. The gates of depth 0 are the conditions' answers.
+data Gate { test: MaskTest, depth: Size }
 
-// The gate at position i drives wire i + 1.
-type Wire = u32
-
-// An input that isn't connected reads this wire.
-const always_true: Wire = 0
-
-data Gate {
-  test: MaskTest = MaskTest {},
-  left: Wire = always_true,
-  right: Wire = always_true,
-  sign: Level = 1,
+// Up to 64 gates in a row. `outputs` marks those of depth 0, and `outputs_before` counts the ones
+// in earlier words.
+data Word {
+  tests: MaskTests = MaskTests.new(),
+  joins: List<Join> = [],  // from the deepest up
+  outputs: u64 = 0,
+  outputs_before: Size,
 }
+
+// Marks a word's gates of one depth that have inputs, and its gates that are one deeper.
+data Join { depth: Size, gates: u64 = 0, inputs: u64 = 0 }
+
+// What a word's gates came to. A gate with neither bit is true, and a false one has both.
+pub data Levels { not_true: u64 = 0, is_false: u64 = 0 }
 
 pub type Circuit {
   pub readonly layout: Layout,
   pub readonly conditions: ProofOnly<List<Condition>>,
-  gates: List<Gate>,
-  outputs: List<Wire>,
+  pub readonly answer_count: Size,
+  pub readonly depth: Size,
+  words: List<Word>,
 }
-  claim are_in_order(@gates)
-  claim @outputs.size == @conditions.size and every output in @outputs { output <= @gates.size }
-
-  // Whenever the gates have been run on a snapshot, each output has its condition's answer.
-  claim every run: Run {
-    if run.follows(@layout, @gates) {
-      every at, output in @outputs {
-        run.wire(output) == meaning(@conditions[at], run.snapshot).level()
-      }
-    }
-  }
 
 pub spec fn has_bits_for(layout: Layout, condition: Condition) -> Bool {
   every fact: Fact {
@@ -55,58 +50,85 @@ pub fn Circuit.compile(conditions: [Condition], take layout: Layout) -> Circuit 
   proved require every condition in conditions { has_bits_for(layout, condition) }
   claim result.conditions == conditions and result.layout == old layout
 
-  var gates = List<Gate>(), outputs = List<Wire>()
-  for condition in conditions {
-    var gate = Gate {}
-    gate.need(condition, true, layout, edit gates)
-
-    // An `or` at the top leaves a gate that would only pass its input along.
-    outputs.push(if gate == Gate { left: gate.left } { gate.left } else { add(edit gates, gate) })
+  gates = gates_for(conditions, layout)
+  Circuit {
+    layout,
+    conditions: proof_only(conditions),
+    answer_count: conditions.size,
+    depth: gates.map(gate => gate.depth).max() else 0,
+    words: words_for(gates),
   }
-
-  Circuit { layout, conditions: proof_only(conditions), gates, outputs }
 }
 
-pub fn Circuit.wire_count(self) -> Int { @gates.size + 1 }
+pub fn Circuit.word_count(self) -> Size { @words.size }
 
-pub fn Circuit.answer_count(self) -> Size {
-  claim result == @conditions.size
-
-  @outputs.size
-}
-
-// Writes each condition's answer. `wires` is scratch space.
-pub fn Circuit.check(self, masks: Masks, edit wires: [Level], edit answers: [Truth]) {
-  require wires.size >= @wire_count(), answers.size == @answer_count()
+// Runs every gate. `carries` is scratch space.
+pub simd fn Circuit.check(self, masks: Masks, edit carries: [Levels], edit levels: [Levels]) {
+  require carries.size >= @depth, levels.size == @word_count()
   claim never allocates
   claim never frees
-  claim never panics
-  claim every snapshot: List<Truth> {
-    if masks.stand_for(snapshot, @layout) {
-      every at, condition in @conditions { answers[at] == meaning(condition, snapshot) }
+
+  carries[..@depth].fill(Levels {})
+  for at, word in @words {
+    (contradicted, undecided) = word.tests.run(masks)
+    var is_false = contradicted, not_true = contradicted | undecided
+    for join in word.joins {
+      edit carry = carries[join.depth]
+      has_true_input = join.any_input(~not_true, edit carry.is_false)
+      has_input_not_false = join.any_input(~is_false, edit carry.not_true)
+      is_false |= has_true_input
+      not_true |= has_input_not_false
     }
+
+    levels[at] = Levels { not_true, is_false }
   }
+}
 
-  wires[always_true] = 1
-  for at, gate in @gates {
-    invariant are_settled(@gates[..at], masks, wires)
+// Marks each of the join's gates that has an input in `marked`.
+//
+// `between` has a run of ones up to each gate, and a gate's inputs all lie in its run. Adding any
+// bits to a run carries a one out of its top, onto the gate's bit. `carry` takes a run that crosses
+// the end of a word into the next word that has a join at this depth.
+inline fn Join.any_input(self, marked: u64, edit carry: u64) -> u64 {
+  between = ~@gates
+  sum = between +% ((marked & @inputs) | carry)
+  carry = u64(sum < between)
+  sum & @gates
+}
 
-    wires[at + 1] = gate.sign * gate.level(masks, wires)
-  }
+// Calls `change` with the position and the new answer of each condition whose answer has changed.
+pub inline fn Circuit.each_change(
+  self,
+  before: [Levels],
+  after: [Levels],
+  change: fn(Size, Truth),
+) {
+  require before.size == @word_count(), after.size == @word_count()
 
-  for at, output in @outputs { answers[at] = Truth.at_level(wires[output]) }
-
-  // This call is one of the runs that Circuit's claim is about.
-  prove every snapshot: List<Truth> {
-    if masks.stand_for(snapshot, @layout) {
-      Run { snapshot, masks, wires }.follows(@layout, @gates)
+  for at, word in @words {
+    (was, now) = (before[at], after[at])
+    var changed = ((was.not_true ^ now.not_true) | (was.is_false ^ now.is_false)) & word.outputs
+    while changed != 0 {
+      gate = first_set_bit(changed)
+      position = word.outputs_before + (word.outputs & ((u64(1) << gate) - 1)).count_ones()
+      steps_down = Int((now.not_true >> gate) & 1) + Int((now.is_false >> gate) & 1)
+      change(position, Truth.all[Int(Truth.yes) - steps_down])
+      changed = clear_first_set_bit(changed)
     }
   }
 }
 
-// The `and` of the gate's test and inputs, before its sign is applied.
-inline fn Gate.level(self, masks: Masks, wires: [Level]) -> Level {
-  min(@test.level(masks), min(wires[@left], wires[@right]))
+fn gates_for(conditions: [Condition], layout: Layout) -> List<Gate> {
+  proved require every condition in conditions { has_bits_for(layout, condition) }
+
+  var gates = List<Gate>()
+  for condition in conditions {
+    var gate = Gate { test: MaskTest {}, depth: 0 }
+    gate.need(condition, true, layout, edit gates)
+    gates.push(gate)
+  }
+
+  gates
 }
 
 // Makes this gate also need `condition` to be `wanted`, and adds any gates that have to feed it.
@@ -117,75 +139,56 @@ fn Gate.need(
   layout: Layout,
   edit gates: List<Gate>,
 ) {
-  proved require @fits_after(gates), has_bits_for(layout, condition)
-  claim @fits_after(gates) and (old gates).is_prefix_of(gates) and @sign == old @sign
-  claim every run: Run {
-    if run.follows(layout, gates) {
-      run.level(self) == min(run.level(old self), signed(meaning(condition, run.snapshot), wanted))
-    }
-  }
+  proved require has_bits_for(layout, condition)
 
   match condition {
     :fact(fact) => {
       bit = layout.find(fact) else never
-      @test = @test.needing(bit, wanted)
+      if @test.needs(bit, not wanted) {
+        // A test can't need a fact both ways, as `a and not a` does.
+        gates.push(Gate { test: MaskTest {}.needing(bit, not wanted), depth: @depth + 1 })
+      } else {
+        @test = @test.needing(bit, wanted)
+      }
     }
     :negation(inner) => @need(inner, not wanted, layout, edit gates)
-    :all(parts) if wanted => @need_each(parts, true, layout, edit gates)
-    :any(parts) if not wanted => @need_each(parts, false, layout, edit gates)
+    :all(parts) if wanted => for part in parts { @need(part, true, layout, edit gates) }
+    :any(parts) if not wanted => for part in parts { @need(part, false, layout, edit gates) }
     :all(parts) | :any(parts) => {
       // One part that's `wanted` is enough, so it's only wrong for all of them to be the opposite.
-      var opposite = Gate { sign: -1 }
-      opposite.need_each(parts, not wanted, layout, edit gates)
-      @connect(add(edit gates, opposite), edit gates)
+      var opposite = Gate { test: MaskTest {}, depth: @depth + 1 }
+      for part in parts { opposite.need(part, not wanted, layout, edit gates) }
+      gates.push(opposite)
     }
   }
 }
 
-fn Gate.need_each(
-  edit self,
-  parts: [Condition],
-  wanted: Bool,
-  layout: Layout,
-  edit gates: List<Gate>,
-) {
-  proved require @fits_after(gates), every part in parts { has_bits_for(layout, part) }
-  claim @fits_after(gates) and (old gates).is_prefix_of(gates) and @sign == old @sign
-  claim every run: Run {
-    if run.follows(layout, gates) {
-      run.level(self) == min(run.level(old self), weakest(parts, parts.size, wanted, run.snapshot))
+fn words_for(gates: [Gate]) -> List<Word> {
+  var words = List<Word>(), outputs_before = 0, last_depth = 0
+  for some_gates in gates.chunks(tests_at_once) {
+    var word = Word { outputs_before }
+    for at, gate in some_gates {
+      bit = u64(1) << at
+      word.tests.set(at, gate.test)
+      if gate.depth == 0 { word.outputs |= bit } else { word.add(gate.depth - 1, inputs: bit) }
+      if last_depth > gate.depth { word.add(gate.depth, gates: bit) }
+      last_depth = gate.depth
     }
+
+    word.joins.sort_by(join => -join.depth)
+    outputs_before += word.outputs.count_ones()
+    words.push(word)
   }
 
-  for part in parts {
-    invariant @fits_after(gates) and (old gates).is_prefix_of(gates) and @sign == old @sign
-
-    @need(part, wanted, layout, edit gates)
-  }
+  words
 }
 
-// Makes this gate also need `wire`. If both inputs are taken, they move to a gate of their own.
-fn Gate.connect(edit self, wire: Wire, edit gates: List<Gate>) {
-  proved require wire <= gates.size
-  proved require @fits_after(gates)
-  claim @fits_after(gates) and (old gates).is_prefix_of(gates) and @sign == old @sign
-  claim every run: Run {
-    if are_settled(gates, run.masks, run.wires) {
-      run.level(self) == min(run.level(old self), run.wire(wire))
-    }
-  }
-
-  if @right != always_true {
-    @right = add(edit gates, Gate { left: @left, right: @right })
+// Marks more bits in the join at `depth`.
+fn Word.add(edit self, depth: Size, gates: u64 = 0, inputs: u64 = 0) {
+  if edit @joins.first_where(join => join.depth == depth) is some(join) {
+    join.gates |= gates
+    join.inputs |= inputs
   } else {
-    @right = @left
+    @joins.push(Join { depth, gates, inputs })
   }
-
-  @left = wire
-}
-
-// Returns the wire that the new gate drives.
-fn add(edit gates: List<Gate>, gate: Gate) -> Wire {
-  gates.push(gate)
-  u32(gates.size)
 }

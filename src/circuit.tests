@@ -5,15 +5,18 @@ import ./truth { Fact }
 
 fn answers_of(circuit: Circuit, snapshot: [Truth]) -> List<Truth> {
   // Scratch space can hold anything.
-  var wires = List<Level>.filled(circuit.wire_count(), -1)
-  var answers = List.filled(circuit.answer_count(), Truth.no)
-  circuit.check(pack(snapshot, circuit.layout), edit wires, edit answers)
+  junk = Levels { not_true: 0x5555, is_false: u64.max_value() }
+  var carries = List.filled(circuit.depth, junk), levels = List.filled(circuit.word_count(), junk)
+  circuit.check(pack(snapshot, circuit.layout), edit carries, edit levels)
+
+  var answers = List.filled(circuit.answer_count, Truth.yes)
+  circuit.each_change(levels.map(_ => Levels {}), levels, (at, answer) => { answers[at] = answer })
   answers
 }
 
 fn gate_count(precondition: Str) -> Int {
   layout: List<Fact> = List.filled_by(64, bit => bit)
-  Circuit.compile(runbook.parse("step: {precondition}").preconditions(), layout).gates.size
+  gates_for(runbook.parse("step: {precondition}").preconditions(), layout).size
 }
 
 fn expect_agreement_on_four_facts(conditions: [Condition]) {
@@ -43,10 +46,33 @@ test "awkward conditions agree with the plain evaluator on every assignment" {
   expect_agreement_on_four_facts(runbook.parse(text).preconditions())
 }
 
+test "a fact and its opposite are false once the fact is known" {
+  circuit = Circuit.compile([:all([:fact(0), :negation(:fact(0))])], [0])
+  expect Truth.all.flat_map(truth => answers_of(circuit, [truth])) == [:no, :unknown, :no]
+}
+
+// The padding moves the last condition's gates across the end of a word, a bit at a time.
+test "a condition's gates may be in two words" (generated: Condition, padding: u8) {
+  fillers = List.filled(48 + Int(padding) % 17, Condition.fact(0))
+  expect_agreement_on_four_facts(fillers + [with_few_facts(generated, 4)])
+}
+
+test "a gate's inputs may be several words before it" {
+  // The words in the middle have only deeper gates, which the outer carries have to pass over.
+  long = List.filled(each(62, 63, 64, 140), "(a or b)").join(" and ")
+  text = "wide: (c or d) and (not c and d or {long} or not a and c) and (b or d)\nnext: a or d"
+  expect_agreement_on_four_facts(runbook.parse(text).preconditions())
+}
+
+test "a condition may be deeper than a word is long" {
+  text = "deep: {"a or b and (".repeat(40)}c or not d{")".repeat(40)}"
+  expect_agreement_on_four_facts(runbook.parse(text).preconditions())
+}
+
 expect gate_count("a and not b and not (c or not d)") == 1
-expect gate_count("a or not b or not (c and d)") == 1
+expect gate_count("a or not b or not (c and d)") == 2
 expect gate_count("a and not b and (c or d)") == 2
 
 test "a condition whose normal form has billions of terms stays small" {
-  expect gate_count(List.filled_by(32, i => "(a{i} or b{i})").join(" and ")) == 63
+  expect gate_count(List.filled_by(32, i => "(a{i} or b{i})").join(" and ")) == 33
 }

@@ -60,7 +60,7 @@ fn check(book: Runbook, compiled: Checker, recorded: Recording) -> u8 {
       for snapshot in segment.snapshots() {
         compiled.answer(snapshot.truths, edit workspace)
         var block = "{snapshot.label}\n"
-        for step, answer in workspace.answers {
+        for step, answer in compiled.answers(workspace.levels) {
           block.add("  {answer.word.pad_end(7)}  {names[step]}\n")
         }
 

@@ -1,5 +1,6 @@
 // Up to 64 facts as two bit masks, and a test of any number of them at once.
-import ./truth { Fact, Level, Truth, recorded, truth_of }
+import masks as bit_masks { Lane64, bitmask_x64 }
+import ./truth { Fact, Truth, recorded, truth_of }
 
 pub const max_facts = 64
 
@@ -32,31 +33,70 @@ pub fn pack(snapshot: [Truth], layout: Layout) -> Masks {
   masks
 }
 
-// The `and` of some facts and of the opposites of some others. One fact can be in both sets.
-pub data MaskTest { needs_true: u64 = 0, needs_false: u64 = 0 }
+// The `and` of some facts and of the opposites of some others. `wanted` has the value that each of
+// `facts` must have.
+pub data MaskTest { facts: u64 = 0, wanted: u64 = 0 }
 
-pub inline fn MaskTest.level(self, masks: Masks) -> Level {
-  true_facts = masks.known & masks.values
-  false_facts = masks.known & ~masks.values
-  unmet = (@needs_true & ~true_facts) | (@needs_false & ~false_facts)
-  contradicted = (@needs_true & false_facts) | (@needs_false & true_facts)
-  i8(Int(unmet == 0) - Int(contradicted != 0))
+// What the test comes to. `MaskTests.run` works this out for many at once.
+pub fn MaskTest.level(self, masks: Masks) -> Int {
+  if (masks.values ^ @wanted) & @facts & masks.known != 0 { return -1 }
+  if @facts & ~masks.known != 0 { 0 } else { 1 }
+}
+
+pub fn MaskTest.needs(self, bit: Bit, wanted: Bool) -> Bool {
+  (@facts >> bit) & 1 == 1 and (@wanted >> bit) & 1 == u64(wanted)
 }
 
 // Returns a test that also needs the fact at `bit` to be `wanted`.
 pub fn MaskTest.needing(self, bit: Bit, wanted: Bool) -> MaskTest {
+  require not @needs(bit, not wanted)
   claim every masks: Masks {
     result.level(masks) == min(@level(masks), signed(masks.truth_at(bit), wanted))
   }
 
-  if wanted {
-    MaskTest { ..self, needs_true: @needs_true | (u64(1) << bit) }
-  } else {
-    MaskTest { ..self, needs_false: @needs_false | (u64(1) << bit) }
-  }
+  mask = u64(1) << bit
+  MaskTest { facts: @facts | mask, wanted: if wanted { @wanted | mask } else { @wanted & ~mask } }
 }
 
 // The level of "`truth` is `wanted`".
 pub spec fn signed(truth: Truth, wanted: Bool) -> Int {
   if wanted { truth.level() } else { -truth.level() }
+}
+
+pub const tests_at_once = 64
+
+// Tests that run side by side. Each row has the same byte of every test's mask, so that one vector
+// instruction works on all the tests, and their results need no narrowing.
+pub type MaskTests { facts: [[u8; tests_at_once]; 8], wanted: [[u8; tests_at_once]; 8] }
+
+// A test that hasn't been set is always true.
+pub fn MaskTests.new() -> MaskTests {
+  MaskTests { facts: [[0; tests_at_once]; 8], wanted: [[0; tests_at_once]; 8] }
+}
+
+pub fn MaskTests.set(edit self, lane: Lane64, test: MaskTest) {
+  for row in 0..8 {
+    @facts[row][lane] = byte_of(test.facts, row)
+    @wanted[row][lane] = byte_of(test.wanted, row)
+  }
+}
+
+// Returns a bit for each test that's false, and then one for each that names an unknown fact.
+pub inline fn MaskTests.run(self, masks: Masks) -> (u64, u64) {
+  var wrong = [u8(0); tests_at_once], unknown = [u8(0); tests_at_once]
+  for row in 0..8 {
+    (known, values) = (byte_of(masks.known, row), byte_of(masks.values, row))
+    for lane in 0..tests_at_once {
+      wrong[lane] |= (values ^ @wanted[row][lane]) & @facts[row][lane] & known
+      unknown[lane] |= @facts[row][lane] & ~known
+    }
+  }
+
+  (bitmask_x64(lane => wrong[lane] != 0), bitmask_x64(lane => unknown[lane] != 0))
+}
+
+inline fn byte_of(mask: u64, position: Int) -> u8 {
+  require 0 <= position < 8
+
+  u8.wrap(mask >> (8 * position))
 }

@@ -13,11 +13,23 @@ test "the last bit works like the first" {
   expect MaskTest {}.needing(bit, false).level(masks) == -truth.level()
 }
 
-test "a fact and its opposite are false once the fact is known" {
-  test = MaskTest {}.needing(0, true).needing(0, false)
-  expect Truth.all.map(truth => test.level(pack([truth], [0]))) == [-1, 0, -1]
-}
-
 test "the value of a fact that isn't known is ignored" {
   expect MaskTest {}.needing(0, each(true, false)).level(Masks { known: 0, values: 1 }) == 0
+}
+
+test "a test gives the same answer beside others as it does alone" (
+  test: MaskTest,
+  neighbor: MaskTest,
+  lane: Lane64,
+  masks: Masks,
+  bit: Bit,
+) {
+  // A test of many facts is nearly always false, so one of a single fact is tried too.
+  tried = each(test, MaskTest { ..test, facts: u64(1) << bit })
+  var tests = MaskTests.new()
+  for other in 0..tests_at_once { tests.set(other, neighbor) }
+  tests.set(lane, tried)
+  (contradicted, undecided) = tests.run(masks)
+  level = if (contradicted >> lane) & 1 == 1 { -1 } else { 1 - Int((undecided >> lane) & 1) }
+  expect level == tried.level(masks)
 }

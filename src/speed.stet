@@ -51,9 +51,9 @@ fn case_of(name: Str, laps: [Lap], time_of: fn(Lap) -> Int) -> timing.Case {
   timing.Case { name, samples_ns, overhead_ns }
 }
 
-// A timed call returns the answer of `returned_step`. The optimizer can't see which step that is,
-// so it can't skip any.
-data Input { truths: [Truth], masks: List<Masks>, returned_step: Size }
+// A timed call returns the answer at `returned_step`, or the compiled answers at `returned_word`.
+// The optimizer can't see which those are, so it can't skip any.
+data Input { truths: [Truth], masks: List<Masks>, returned_step: Size, returned_word: Size }
 
 // Times a recording that's too short to share out among the rounds, by going over all of it in
 // each.
@@ -67,24 +67,26 @@ pub fn by_repeating(steps: [Tree], checker: Checker, snapshots: [Snapshot]) -> T
       truths: snapshot.truths,
       masks: workspace.masks,
       returned_step: at % steps.size,
+      returned_word: at % workspace.levels.size,
     })
   }
 
+  var answers = List.filled(steps.size, Truth.unknown)
   inputs = timing.inputs(prepared)
   timed = timing.run(timing.Options { rounds, time_per_case: 100ms }, (edit bench) => {
     bench.time(plain_name, inputs, input => {
-      answer_plainly(steps, input.truths, edit workspace.answers)
-      workspace.answers[input.returned_step]
+      answer_plainly(steps, input.truths, edit answers)
+      answers[input.returned_step]
     })
 
     bench.time(compiled_name, inputs, input => {
-      checker.check(input.masks, edit workspace.wires, edit workspace.answers)
-      workspace.answers[input.returned_step]
+      checker.check(input.masks, edit workspace.carries, edit workspace.levels)
+      workspace.levels[input.returned_word]
     })
 
     bench.time(with_packing_name, inputs, input => {
       checker.answer(input.truths, edit workspace)
-      workspace.answers[input.returned_step]
+      workspace.levels[input.returned_word]
     })
   })
 

@@ -2,6 +2,7 @@
 import cores
 import ./audit { Findings }
 import ./checker { Checker }
+import ./circuit { Levels }
 import ./masks { Masks }
 import ./plain { Tree }
 import ./recording { Recording }
@@ -33,15 +34,16 @@ pub fn run(steps: [Step], checker: Checker, recorded: Recording) -> Outcome {
 fn lap_size(step_count: Size) -> Size { ((1 << 15) / max(step_count, 1)).clamp(1, 256) }
 
 // One snapshot of a lap, with room for all that's worked out from it.
-data Slot { truths: List<Truth>, masks: List<Masks>, plain: List<Truth>, compiled: List<Truth> }
+data Slot { truths: List<Truth>, masks: List<Masks>, plain: List<Truth>, levels: List<Levels> }
 
 fn run_on(segment: Segment, steps: [Tree], checker: Checker) -> (List<Lap>, Findings) {
   var workspace = checker.workspace(), truths = copy segment.start
+  var compiled = checker.answers(workspace.levels)
   var slots = List.filled(min(lap_size(steps.size), segment.count), Slot {
     truths,
     masks: workspace.masks,
-    plain: workspace.answers,
-    compiled: workspace.answers,
+    plain: compiled,
+    levels: workspace.levels,
   })
 
   var changes = segment.change_reader(), laps = List<Lap>(), findings = Findings.new(), done = 0
@@ -58,7 +60,7 @@ fn run_on(segment: Segment, steps: [Tree], checker: Checker) -> (List<Lap>, Find
     for edit slot in lap { checker.pack(slot.truths, edit slot.masks) }
     packed = FineClock.nanos()
     for edit slot in lap {
-      checker.check(slot.masks, edit workspace.wires, edit slot.compiled)
+      checker.check(slot.masks, edit workspace.carries, edit slot.levels)
     }
 
     checked = FineClock.nanos()
@@ -70,7 +72,12 @@ fn run_on(segment: Segment, steps: [Tree], checker: Checker) -> (List<Lap>, Find
     })
 
     for at, slot in lap {
-      findings.compare(slot.plain, slot.compiled, () => segment.label(done + at))
+      checker.each_change(workspace.levels, slot.levels, (step, answer) => {
+        compiled[step] = answer
+      })
+
+      workspace.levels.copy_from(slot.levels)
+      findings.compare(slot.plain, compiled, () => segment.label(done + at))
     }
 
     done += lap.size
