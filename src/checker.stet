@@ -5,7 +5,7 @@ import ./condition { Condition, names }
 import ./masks { Masks, max_facts, pack }
 import ./truth { Fact, Truth }
 
-pub type Checker { circuits: List<Circuit> }
+pub type Checker { pub readonly circuits: List<Circuit> }
 
 // The precondition of each step that this was compiled from.
 pub spec fn Checker.conditions(self) -> [Condition] { conditions_of(@circuits) }

@@ -1,12 +1,14 @@
 // The `preconditions` command. This is the only module that reads files or prints.
 import cli
+import cores
 import io
-import printf { replace_control_chars }
 import system
 import ./checker { Checker }
 import ./masks { max_facts }
+import ./printer { Printer }
 import ./recording { Recording }
 import ./runbook { Runbook }
+import ./tracker { Tracker }
 import ./trial
 
 // Checks a runbook's preconditions against recorded snapshots of facts.
@@ -27,6 +29,9 @@ data BadInput { message: Text }
 const disagreement_code: u8 = 1
 const bad_input_code: u8 = 2
 const lost_output_code: u8 = 3
+
+// Writes of this size stay in the processor's cache, and fit in a pipe with room to spare.
+const write_size = 48 * 1024
 
 fn main() -> u8 {
   command = cli.read<Command>("preconditions") catch e { return cli.report(e) }
@@ -53,20 +58,15 @@ fn run(command: Command) -> u8 {
 }
 
 fn check(book: Runbook, compiled: Checker, recorded: Recording) -> u8 {
-  names = book.steps.map(step => replace_control_chars(step.name))
-  var workspace = compiled.workspace()
-  io.with_stdout(
-    add => for segment in recorded.segments {
-      for snapshot in segment.snapshots() {
-        compiled.answer(snapshot.truths, edit workspace)
-        var block = "{snapshot.label}\n"
-        for step, answer in compiled.answers(workspace.levels) {
-          block.add("  {answer.word.pad_end(7)}  {names[step]}\n")
-        }
-
-        add(block)
-      }
-    }
+  tracker = Tracker.new(compiled, book.fact_names.size)
+  _ = cores.fold(
+    List.filled_by(recorded.segments.size, at => at),
+    :in_order,
+    Printer.new(book.steps, write_size),
+    at => (at, tracker.history(recorded.segments[at])),
+    (edit printer, take found) => io.with_stdout(
+      add => printer.print(recorded.segments[found.0], found.1, add)
+    ),
   )
 
   0

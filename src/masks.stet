@@ -33,6 +33,16 @@ pub fn pack(snapshot: [Truth], layout: Layout) -> Masks {
   masks
 }
 
+pub inline fn Masks.set(edit self, bit: Bit, truth: Truth) {
+  claim every other: Bit {
+    @truth_at(other) == if other == bit { truth } else { (old self).truth_at(other) }
+  }
+
+  others = ~(u64(1) << bit)
+  @known = (@known & others) | (u64(truth != :unknown) << bit)
+  @values = (@values & others) | (u64(truth == :yes) << bit)
+}
+
 // The `and` of some facts and of the opposites of some others. `wanted` has the value that each of
 // `facts` must have.
 pub data MaskTest { facts: u64 = 0, wanted: u64 = 0 }
