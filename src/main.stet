@@ -1,9 +1,10 @@
-// The `preconditions` command. This is the only module that reads files or prints.
+// The `preconditions` command. Only this module and loading.stet read files, and only this prints.
 import cli
 import cores
 import io
 import system
 import ./checker { Checker }
+import ./loading
 import ./masks { max_facts }
 import ./printer { Printer }
 import ./recording { Recording }
@@ -97,7 +98,7 @@ fn compile(book: Runbook, file: cli.File) -> Checker {
 }
 
 fn read_runbook(file: cli.File) -> Runbook {
-  runbook.parse(read_text(file.path(), file.text())) catch runbook.InvalidLine(e) {
+  runbook.parse(read_text(file)) catch runbook.InvalidLine(e) {
     fail BadInput { message: "{file.text()}:{e.line}:{e.column}: {e.message}" }
   }
 }
@@ -106,9 +107,12 @@ fn read_runbook(file: cli.File) -> Runbook {
 fn segment_capacity(book: Runbook) -> Size { ((1 << 19) / max(book.steps.size, 1)).clamp(8, 4096) }
 
 fn read_recording(file: cli.FileOrDash, book: Runbook) -> Recording {
-  text = read_text(file.path(), file.text())
-  recorded = recording.parse(text, book.fact_names, segment_capacity(book)) catch e {
-    fail BadInput { message: "{file.text()}:{e.line}: {e.message}" }
+  recorded = loading.load(file.path(), book.fact_names, segment_capacity(book)) catch failure {
+    fail match failure {
+      io.Error(e) => unreadable(e)
+      loading.NotUtf8(_) => not_utf8(file.text())
+      recording.InvalidRow(e) => BadInput { message: "{file.text()}:{e.line}: {e.message}" }
+    }
   }
 
   // A misspelled fact would otherwise look like one that nobody has found out yet.
@@ -119,14 +123,14 @@ fn read_recording(file: cli.FileOrDash, book: Runbook) -> Recording {
   recorded
 }
 
-// Reads standard input if there's no path.
-fn read_text(path: Path?, name: Str) -> Text {
-  bytes = io.reader_or_stdin(path).read_all() catch e {
-    fail BadInput { message: "{e.unquoted()}" }
-  }
-
-  bytes.into_text() else fail BadInput { message: "{name}: the text isn't UTF-8" }
+fn read_text(file: cli.File) -> Text {
+  bytes = io.reader(file.path()).read_all() catch e { fail unreadable(e) }
+  bytes.into_text() else fail not_utf8(file.text())
 }
+
+fn unreadable(error: io.Error) -> BadInput { BadInput { message: "{error.unquoted()}" } }
+
+fn not_utf8(name: Str) -> BadInput { BadInput { message: "{name}: the text isn't UTF-8" } }
 
 fn report(exit_code: u8, message: Str) -> u8 {
   io.report(exit_code, "preconditions: {system.unquoted_line(message)}")

@@ -28,8 +28,7 @@ pub fn parse(text: Str, fact_names: Set<Text>, capacity: Size) -> Recording {
 }
 
 fn read_rows(text: Str, fact_names: Set<Text>, capacity: Size) -> Recording {
-  var reader = csv.named_reader(text, ',')
-  reader.rename_columns(name => name.trim())
+  var reader = reader_after_header(text)
   columns = fact_columns(reader.names, fact_names)
 
   var writer = Writer.new(fact_names.size, capacity)
@@ -55,6 +54,26 @@ fn read_rows(text: Str, fact_names: Set<Text>, capacity: Size) -> Recording {
   Recording { segments: writer.finish(), missing_facts }
 }
 
+fn reader_after_header(text: Str) -> csv.Reader {
+  var reader = csv.named_reader(text, ',')
+  reader.rename_columns(name => name.trim())
+  reader
+}
+
+// The fact that each column holds, if it's one of the runbook's.
+pub data Header { fact_count: Size, facts_by_column: List<Fact?> }
+
+// Returns none unless this line is a valid header, and all of it.
+pub fn Header.of(line: [u8], fact_names: Set<Text>) -> Header? {
+  text = try line.utf8()
+  reader = reader_after_header(text) catch csv.ParseError(_) { return none }
+  if reader.names.is_empty() { return none }
+
+  var facts_by_column = List<Fact?>.filled(reader.names.size, none)
+  for fact, column in fact_columns(reader.names, fact_names) { facts_by_column[column] = fact }
+  Header { fact_count: fact_names.size, facts_by_column }
+}
+
 fn fact_columns(header: [Text], fact_names: Set<Text>) -> Map<Fact, Size> {
   var columns = Map<Fact, Size>()
   for column in 1..header.size {
@@ -64,7 +83,7 @@ fn fact_columns(header: [Text], fact_names: Set<Text>) -> Map<Fact, Size> {
   columns
 }
 
-fn parse_cell(cell: Str) -> Truth? {
+pub fn parse_cell(cell: Str) -> Truth? {
   claim (result == :yes) == (cell == "true")
   claim (result == :no) == (cell == "false")
 

@@ -1,0 +1,68 @@
+import sim
+import system { FakeDisk }
+import ./helpers { any_csv, csv_facts }
+import ./segment { Snapshot }
+
+with Fs, Disk, FileInfo, FileControl = FakeDisk.new()
+
+type Outcome = loaded(List<Snapshot>, List<Text>) | invalid(InvalidRow) | not_utf8
+
+// The plain version, which gives the whole text to the CSV reader.
+fn plain_outcome(bytes: [u8]) -> Outcome {
+  text = bytes.utf8() else return :not_utf8
+  recorded = recording.parse(text, csv_facts, 3) catch InvalidRow(e) { return :invalid(e) }
+  :loaded(recorded.snapshots(), recorded.missing_facts)
+}
+
+fn outcome(bytes: [u8]) -> Outcome {
+  Fs.files["facts"] = bytes.list()
+  recorded = load("facts", csv_facts, 3) catch failure {
+    return match failure {
+      InvalidRow(e) => :invalid(e)
+      NotUtf8(_) => :not_utf8
+      io.Error(e) => panic("the fake disk failed: {e}")
+    }
+  }
+
+  :loaded(recorded.snapshots(), recorded.missing_facts)
+}
+
+test "odd files load as they parse" {
+  text = each(
+    "",
+    "\n",
+    "t",
+    "t,f0",
+    "t,f0\n",
+    "\r\n\nt,f0\n1,true\n2,no\n",
+    "\u{feff}t,f0\n\u{feff}1,true\n\u{feff}2,true",
+    "\u{feff}\nt,f0\n1,true\n",
+    "\"t\nu\",f0\n1,true\n2,no\n",
+    "t,f0,f0\n1,true,true\n",
+    "t\n1\n\n\"\"\n \n2\r",
+    "t,f0\n1,true\n\n\"2\n3\",false\n4,true\n5,no\n",
+  )
+
+  expect outcome(text) == plain_outcome(text)
+}
+
+test "bytes that aren't UTF-8 are reported before an earlier mistake" {
+  expect outcome(concat(["t,f0\n1,true\n2,no\n3,true\n", [u8(0xff)], ",true\n"])) == :not_utf8
+}
+
+test "a damaged file loads as it parses" (_seed: u8) {
+  var bytes = any_csv().into_bytes()
+  for _ in 0..Sim.below(3) {
+    at = Sim.below(bytes.size)
+    byte = sim.one_of([u8(','), '"', '\n', '\r', ' ', 't', 0, 0xc3])
+    match Sim.below(4) {
+      0 => bytes[at] = byte
+      1 => bytes.insert(at, byte)
+      2 if at > 0 => bytes.remove(at)
+      else => bytes.truncate(at + 1)
+    }
+  }
+
+  trace(bytes.utf8_lossy())
+  expect outcome(bytes) == plain_outcome(bytes)
+}
