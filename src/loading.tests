@@ -14,9 +14,9 @@ fn plain_outcome(bytes: [u8]) -> Outcome {
   :loaded(recorded.snapshots(), recorded.missing_facts)
 }
 
-fn outcome(bytes: [u8]) -> Outcome {
+fn outcome(bytes: [u8], part_size: Size) -> Outcome {
   Fs.files["facts"] = bytes.list()
-  recorded = load("facts", csv_facts, 3) catch failure {
+  recorded = load("facts", csv_facts, 3, part_size) catch failure {
     return match failure {
       InvalidRow(e) => :invalid(e)
       NotUtf8(_) => :not_utf8
@@ -38,16 +38,18 @@ test "odd files load as they parse" {
     "\u{feff}t,f0\n\u{feff}1,true\n\u{feff}2,true",
     "\u{feff}\nt,f0\n1,true\n",
     "\"t\nu\",f0\n1,true\n2,no\n",
+    "t,f0\n1,true\n\"2\n3,false\n4,false\n5\",true\n6,true\n",
     "t,f0,f0\n1,true,true\n",
     "t\n1\n\n\"\"\n \n2\r",
     "t,f0\n1,true\n\n\"2\n3\",false\n4,true\n5,no\n",
   )
 
-  expect outcome(text) == plain_outcome(text)
+  expect outcome(text, each(1, 9, 1000)) == plain_outcome(text)
 }
 
 test "bytes that aren't UTF-8 are reported before an earlier mistake" {
-  expect outcome(concat(["t,f0\n1,true\n2,no\n3,true\n", [u8(0xff)], ",true\n"])) == :not_utf8
+  expect outcome(concat(["t,f0\n1,true\n2,no\n3,true\n", [u8(0xff)], ",true\n"]), each(1, 1000))
+    == :not_utf8
 }
 
 test "a damaged file loads as it parses" (_seed: u8) {
@@ -64,5 +66,5 @@ test "a damaged file loads as it parses" (_seed: u8) {
   }
 
   trace(bytes.utf8_lossy())
-  expect outcome(bytes) == plain_outcome(bytes)
+  expect outcome(bytes, sim.one_of([1, 100, 100_000])) == plain_outcome(bytes)
 }

@@ -31,6 +31,9 @@ const disagreement_code: u8 = 1
 const bad_input_code: u8 = 2
 const lost_output_code: u8 = 3
 
+// A core reads this much of a file at a time.
+const part_size = 2 << 20
+
 // Writes of this size stay in the processor's cache, and fit in a pipe with room to spare.
 const write_size = 48 * 1024
 
@@ -107,7 +110,8 @@ fn read_runbook(file: cli.File) -> Runbook {
 fn segment_capacity(book: Runbook) -> Size { ((1 << 19) / max(book.steps.size, 1)).clamp(8, 4096) }
 
 fn read_recording(file: cli.FileOrDash, book: Runbook) -> Recording {
-  recorded = loading.load(file.path(), book.fact_names, segment_capacity(book)) catch failure {
+  capacity = segment_capacity(book)
+  recorded = loading.load(file.path(), book.fact_names, capacity, part_size) catch failure {
     fail match failure {
       io.Error(e) => unreadable(e)
       loading.NotUtf8(_) => not_utf8(file.text())
