@@ -34,9 +34,6 @@ const lost_output_code: u8 = 3
 // A core reads this much of a file at a time.
 const part_size = 2 << 20
 
-// Writes of this size stay in the processor's cache, and fit in a pipe with room to spare.
-const write_size = 48 * 1024
-
 fn main() -> u8 {
   command = cli.read<Command>("preconditions") catch e { return cli.report(e) }
   run(command) catch failure {
@@ -66,7 +63,7 @@ fn check(book: Runbook, compiled: Checker, recorded: Recording) -> u8 {
   _ = cores.fold(
     List.filled_by(recorded.segments.size, at => at),
     :in_order,
-    Printer.new(book.steps, write_size),
+    Printer.new(book.steps, write_size(book)),
     at => (at, tracker.history(recorded.segments[at])),
     (edit printer, take found) => io.with_stdout(
       add => printer.print(recorded.segments[found.0], found.1, add)
@@ -75,6 +72,10 @@ fn check(book: Runbook, compiled: Checker, recorded: Recording) -> u8 {
 
   0
 }
+
+// Large writes cost the system less, but the printer has more to correct in a buffer that holds
+// many snapshots. This is room for about eight, in a typical runbook.
+fn write_size(book: Runbook) -> Size { (256 * book.steps.size).clamp(64 << 10, 256 << 10) }
 
 fn bench(book: Runbook, compiled: Checker, recorded: Recording) -> u8 {
   if book.steps.is_empty() { fail BadInput { message: "there are no steps to time" } }
@@ -106,8 +107,8 @@ fn read_runbook(file: cli.File) -> Runbook {
   }
 }
 
-// A segment is a core's unit of work, so this gives each about half a million answers.
-fn segment_capacity(book: Runbook) -> Size { ((1 << 19) / max(book.steps.size, 1)).clamp(8, 4096) }
+// A segment is a core's unit of work, so this gives each about a quarter of a million answers.
+fn segment_capacity(book: Runbook) -> Size { ((1 << 18) / max(book.steps.size, 1)).clamp(8, 4096) }
 
 fn read_recording(file: cli.FileOrDash, book: Runbook) -> Recording {
   capacity = segment_capacity(book)

@@ -13,7 +13,7 @@ const indent = "  "
 const padded_answers: List<u64> = Truth.all.map(answer => answer.word.pad_end(8).bytes.load_le64(0))
 
 // Correcting one answer takes about as long as copying this many bytes.
-const bytes_per_correction = 32
+const bytes_per_correction = 64
 
 // Lines in the buffer, which show the answers after the first `change_count` changes.
 data Printed { start: Size, change_count: Size }
