@@ -1,10 +1,11 @@
 // The plain evaluator, which the compiled form is measured against. It walks a tree with a node for
 // each `and` and `or`, and looks up one fact at a time.
-import ./condition { Condition }
-import ./truth { Fact, Level, Truth, truth_of }
+import ./condition { Condition, meaning }
+import ./masks { signed }
+import ./truth { Fact, Level, Truth, recorded, truth_of }
 
 // -1 takes the opposite of a level, and 1 leaves it alone.
-type Sign = Level
+type Sign = i8 where -1 <= it <= 1 and it != 0
 
 data Leaf { fact: Fact, sign: Sign }
 
@@ -12,7 +13,24 @@ data Leaf { fact: Fact, sign: Sign }
 // the opposite of an `and` of opposites.
 pub type Tree { leaves: List<Leaf> = [], branches: List<Tree> = [] }
 
+pub spec fn level_of(tree: Tree, snapshot: [Truth]) -> Int {
+  claim -1 <= result <= 1
+
+  if any leaf in tree.leaves { leaf_level(leaf, snapshot) == -1 } { return -1 }
+  if any branch in tree.branches { level_of(branch, snapshot) == 1 } { return -1 }
+  if any leaf in tree.leaves { leaf_level(leaf, snapshot) == 0 } { return 0 }
+  if any branch in tree.branches { level_of(branch, snapshot) == 0 } { 0 } else { 1 }
+}
+
+spec fn leaf_level(leaf: Leaf, snapshot: [Truth]) -> Int {
+  signed(recorded(leaf.fact, snapshot), leaf.sign == 1)
+}
+
 pub fn Tree.of(condition: Condition) -> Tree {
+  claim every snapshot: List<Truth> {
+    level_of(result, snapshot) == meaning(condition, snapshot).level()
+  }
+
   var tree = Tree {}
   tree.add(condition, 1)
   tree
@@ -20,30 +38,67 @@ pub fn Tree.of(condition: Condition) -> Tree {
 
 // Adds `condition`, with `sign` applied to it, to this node's `and`.
 fn Tree.add(edit self, condition: Condition, sign: Sign) {
+  claim every snapshot: List<Truth> {
+    level_of(self, snapshot)
+      == min(level_of(old self, snapshot), signed(meaning(condition, snapshot), sign == 1))
+  }
+
   match condition {
     :fact(fact) => @leaves.push(Leaf { fact, sign })
     :negation(inner) => @add(inner, -sign)
-    :all(parts) if sign == 1 => for part in parts { @add(part, sign) }
-    :any(parts) if sign == -1 => for part in parts { @add(part, sign) }
+    :all(parts) if sign == 1 => @add_each(parts, sign)
+    :any(parts) if sign == -1 => @add_each(parts, sign)
     :all(parts) | :any(parts) => {
       var branch = Tree {}
-      for part in parts { branch.add(part, -sign) }
+      branch.add_each(parts, -sign)
       @branches.push(branch)
     }
   }
 }
 
-pub inline fn Tree.evaluate(self, snapshot: [Truth]) -> Truth { Truth.at_level(@level(snapshot)) }
+fn Tree.add_each(edit self, parts: [Condition], sign: Sign) {
+  claim every snapshot: List<Truth> {
+    level_of(self, snapshot)
+      == min(level_of(old self, snapshot), weakest(parts, parts.size, sign == 1, snapshot))
+  }
+
+  for at, part in parts {
+    invariant every snapshot: List<Truth> {
+      level_of(self, snapshot)
+        == min(level_of(old self, snapshot), weakest(parts, at, sign == 1, snapshot))
+    }
+
+    @add(part, sign)
+  }
+}
+
+pub inline fn Tree.evaluate(self, snapshot: [Truth]) -> Truth {
+  claim result.level() == level_of(self, snapshot)
+
+  Truth.at_level(@level(snapshot))
+}
 
 // The leaves come first, as they're cheap and often settle the answer. Once it's settled, the rest
 // of the branches are skipped.
 inline fn Tree.level(self, snapshot: [Truth]) -> Level {
+  claim result == level_of(self, snapshot)
+
   var level: Level = 1
-  for leaf in @leaves {
+  for at, leaf in @leaves {
+    invariant (level == -1) == any i in 0..at { leaf_level(@leaves[i], snapshot) == -1 }
+    invariant (level == 1) == every i in 0..at { leaf_level(@leaves[i], snapshot) == 1 }
+
     level = min(level, leaf.sign * truth_of(leaf.fact, snapshot).level())
   }
 
-  for branch in @branches {
+  for at, branch in @branches {
+    invariant (level == -1)
+      == ((any leaf in @leaves { leaf_level(leaf, snapshot) == -1 })
+        or (any i in 0..at { level_of(@branches[i], snapshot) == 1 }))
+    invariant (level == 1)
+      == ((every leaf in @leaves { leaf_level(leaf, snapshot) == 1 })
+        and (every i in 0..at { level_of(@branches[i], snapshot) == -1 }))
+
     if level == -1 { break }
     level = min(level, -level_of_branch(branch, snapshot))
   }
@@ -52,4 +107,27 @@ inline fn Tree.level(self, snapshot: [Truth]) -> Level {
 }
 
 // Only the branches cost a call.
-fn level_of_branch(branch: Tree, snapshot: [Truth]) -> Level { branch.level(snapshot) }
+fn level_of_branch(branch: Tree, snapshot: [Truth]) -> Level {
+  claim result == level_of(branch, snapshot)
+
+  branch.level(snapshot)
+}
+
+// The level of "each of the first `count` parts is `wanted`".
+spec fn weakest(parts: [Condition], count: Int, wanted: Bool, snapshot: [Truth]) -> Int {
+  decreases count
+  claim -1 <= result <= 1
+  claim if 0 <= count <= parts.size {
+    (result == 1) == every at in 0..count { signed(meaning(parts[at], snapshot), wanted) == 1 }
+  }
+
+  claim if 0 <= count <= parts.size {
+    (result == -1) == any at in 0..count { signed(meaning(parts[at], snapshot), wanted) == -1 }
+  }
+
+  if not 0 < count <= parts.size { return 1 }
+  min(
+    weakest(parts, count - 1, wanted, snapshot),
+    signed(meaning(parts[count - 1], snapshot), wanted),
+  )
+}
