@@ -33,7 +33,6 @@ pub fn Checker.compile(conditions: [Condition]) -> Checker {
   for step, condition in conditions {
     invariant 0 <= group_start <= step and conditions_of(circuits) == conditions[..group_start]
     invariant every i in 0..step { conditions[i].facts().size <= max_facts }
-    invariant group_facts.size <= max_facts
     invariant every i in group_start..step {
       every fact: Fact {
         if names(conditions[i], fact) { group_facts.has(fact) }

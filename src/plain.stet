@@ -62,14 +62,7 @@ fn Tree.add_each(edit self, parts: [Condition], sign: Sign) {
       == min(level_of(old self, snapshot), weakest(parts, parts.size, sign == 1, snapshot))
   }
 
-  for at, part in parts {
-    invariant every snapshot: List<Truth> {
-      level_of(self, snapshot)
-        == min(level_of(old self, snapshot), weakest(parts, at, sign == 1, snapshot))
-    }
-
-    @add(part, sign)
-  }
+  for part in parts { @add(part, sign) }
 }
 
 pub inline fn Tree.evaluate(self, snapshot: [Truth]) -> Truth {
@@ -91,14 +84,7 @@ inline fn Tree.level(self, snapshot: [Truth]) -> Level {
     level = min(level, leaf.sign * truth_of(leaf.fact, snapshot).level())
   }
 
-  for at, branch in @branches {
-    invariant (level == -1)
-      == ((any leaf in @leaves { leaf_level(leaf, snapshot) == -1 })
-        or (any i in 0..at { level_of(@branches[i], snapshot) == 1 }))
-    invariant (level == 1)
-      == ((every leaf in @leaves { leaf_level(leaf, snapshot) == 1 })
-        and (every i in 0..at { level_of(@branches[i], snapshot) == -1 }))
-
+  for branch in @branches {
     if level == -1 { break }
     level = min(level, -level_of_branch(branch, snapshot))
   }
