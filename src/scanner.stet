@@ -3,7 +3,6 @@
 //
 // It takes only valid rows that are one whole line each, and stops at anything else. What's left
 // goes to recording.parse, which knows all of CSV and words the errors.
-import hint
 import masks as bit_masks { bitmask_x32, bitmask_x64, first_set_bit }
 import printf { replace_control_chars }
 import ./recording { Header, parse_cell }
@@ -183,8 +182,6 @@ inline fn Scanner.take_cell(edit self, text: [u8], start: Size, fact: Fact?) -> 
 }
 
 fn Scanner.take_unusual_cell(edit self, text: [u8], start: Size, fact: Fact?) -> Size? {
-  hint.no_inline()
-
   cell = try cell_at(text, start)
   if fact is some(named) {
     @writer.set(named, try parse_cell(cell.text.trim()))
