@@ -3,6 +3,7 @@
 ## Open questions
 - **Is the limit on facts for a precondition or for a runbook?** SPEC.md says a precondition, so one may name 64 different facts, and a runbook may name any number.
 - **Is `a or not a` true while `a` is unknown?** Here it's unknown, as in Kleene's logic and SQL. SPEC.md asks that a definite answer survives filling in, and not that every answer which would survive is definite.
+- **Must `bench` time every snapshot?** Here it does, and that's most of its running time. SPEC.md says only "over recorded fact snapshots", so a sample might do for the times.
 
 ## Rules that must always hold
 1. The compiled check gives every step the answer that the plain evaluator does, whichever facts are true, false or unknown.
@@ -22,4 +23,5 @@
 - Both files are UTF-8. Blank lines, a byte-order mark and spaces around a name or a cell are ignored.
 - Control characters in a name or a label are printed as U+FFFD.
 - `bench` refuses a runbook with no steps, or a file with no snapshots. `check` accepts both.
+- `bench` times each snapshot of a long recording once, and shares them out among 25 rounds. It goes over the whole of a short one in each round. Each time that it prints is the median of the rounds.
 - A speedup is the ratio of the two median times. `bench` says when it's within the noise, and gives none if a time is too short to measure.
