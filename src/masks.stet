@@ -47,7 +47,7 @@ pub inline fn Masks.set(edit self, bit: Bit, truth: Truth) {
 // `facts` must have.
 pub data MaskTest { facts: u64 = 0, wanted: u64 = 0 }
 
-// What the test comes to. `MaskTests.run` works this out for many at once.
+// What the test comes to. `MaskTests.run` is proved to work this out for many at once.
 pub fn MaskTest.level(self, masks: Masks) -> Int {
   if (masks.values ^ @wanted) & @facts & masks.known != 0 { return -1 }
   if @facts & ~masks.known != 0 { 0 } else { 1 }
@@ -79,12 +79,26 @@ pub const tests_at_once = 64
 // instruction works on all the tests, and their results need no narrowing.
 pub type MaskTests { facts: [[u8; tests_at_once]; 8], wanted: [[u8; tests_at_once]; 8] }
 
+pub spec fn MaskTests.has(self, lane: Lane64, test: MaskTest) -> Bool {
+  every row in 0..8 {
+    @facts[row][lane] == byte_of(test.facts, row)
+      and @wanted[row][lane] == byte_of(test.wanted, row)
+  }
+}
+
 // A test that hasn't been set is always true.
 pub fn MaskTests.new() -> MaskTests {
+  claim every lane: Lane64 { result.has(lane, MaskTest {}) }
+
   MaskTests { facts: [[0; tests_at_once]; 8], wanted: [[0; tests_at_once]; 8] }
 }
 
 pub fn MaskTests.set(edit self, lane: Lane64, test: MaskTest) {
+  claim @has(lane, test)
+  claim every other: Lane64, kept: MaskTest {
+    if other != lane and (old self).has(other, kept) { @has(other, kept) }
+  }
+
   for row in 0..8 {
     @facts[row][lane] = byte_of(test.facts, row)
     @wanted[row][lane] = byte_of(test.wanted, row)
@@ -93,13 +107,52 @@ pub fn MaskTests.set(edit self, lane: Lane64, test: MaskTest) {
 
 // Returns a bit for each test that's false, and then one for each that names an unknown fact.
 pub inline fn MaskTests.run(self, masks: Masks) -> (u64, u64) {
+  claim every lane: Lane64, test: MaskTest {
+    if @has(lane, test) {
+      has_bit(result.0, lane) == (test.level(masks) == -1)
+        and (has_bit(result.0, lane) or has_bit(result.1, lane)) == (test.level(masks) != 1)
+    }
+  }
+
   var wrong = [u8(0); tests_at_once], unknown = [u8(0); tests_at_once]
   for row in 0..8 {
+    invariant every lane in 0..tests_at_once {
+      (wrong[lane] != 0) == any done in 0..row { @wrong_in(done, lane, masks) != 0 }
+    }
+
+    invariant every lane in 0..tests_at_once {
+      (unknown[lane] != 0) == any done in 0..row { @unknown_in(done, lane, masks) != 0 }
+    }
+
     (known, values) = (byte_of(masks.known, row), byte_of(masks.values, row))
+    spec (wrong_before, unknown_before) = (wrong, unknown)
     for lane in 0..tests_at_once {
+      invariant every k in 0..tests_at_once {
+        wrong[k]
+          == if k < lane { wrong_before[k] | @wrong_in(row, k, masks) } else { wrong_before[k] }
+      }
+
+      invariant every k in 0..tests_at_once {
+        unknown[k]
+          == if k < lane {
+            unknown_before[k] | @unknown_in(row, k, masks)
+          } else {
+            unknown_before[k]
+          }
+      }
+
       wrong[lane] |= (values ^ @wanted[row][lane]) & @facts[row][lane] & known
       unknown[lane] |= @facts[row][lane] & ~known
     }
+  }
+
+  prove every lane: Lane64, test: MaskTest {
+    if @has(lane, test) {
+      (wrong[lane] != 0) == (test.level(masks) == -1)
+        and (wrong[lane] != 0 or unknown[lane] != 0) == (test.level(masks) != 1)
+    }
+  } by {
+    rows_add_up(self, lane, test, masks)
   }
 
   (bitmask_x64(lane => wrong[lane] != 0), bitmask_x64(lane => unknown[lane] != 0))
@@ -109,4 +162,35 @@ inline fn byte_of(mask: u64, position: Int) -> u8 {
   require 0 <= position < 8
 
   u8.wrap(mask >> (8 * position))
+}
+
+// The facts of one row that are known to be the wrong way for the test in `lane`.
+spec fn MaskTests.wrong_in(self, row: Int, lane: Int, masks: Masks) -> u8 {
+  require 0 <= row < 8, 0 <= lane < tests_at_once
+
+  (byte_of(masks.values, row) ^ @wanted[row][lane]) & @facts[row][lane] & byte_of(masks.known, row)
+}
+
+spec fn MaskTests.unknown_in(self, row: Int, lane: Int, masks: Masks) -> u8 {
+  require 0 <= row < 8, 0 <= lane < tests_at_once
+
+  @facts[row][lane] & ~byte_of(masks.known, row)
+}
+
+proof fn rows_add_up(tests: MaskTests, lane: Lane64, test: MaskTest, masks: Masks) {
+  require tests.has(lane, test)
+
+  claim (any row in 0..8 { tests.wrong_in(row, lane, masks) != 0 }) == (test.level(masks) == -1)
+  claim (any row in 0..8 { tests.unknown_in(row, lane, masks) != 0 })
+    == (test.facts & ~masks.known != 0)
+
+  prove (any row in 0..8 {
+    (byte_of(masks.values, row) ^ byte_of(test.wanted, row))
+        & byte_of(test.facts, row)
+        & byte_of(masks.known, row)
+      != 0
+  }) == (test.level(masks) == -1) by bits
+
+  prove (any row in 0..8 { byte_of(test.facts, row) & ~byte_of(masks.known, row) != 0 })
+    == (test.facts & ~masks.known != 0) by bits
 }
