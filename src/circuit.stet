@@ -9,9 +9,11 @@
 // Nothing is multiplied out, so the number of gates grows only in step with the text. They run 64
 // at a time, with a bit for each in a word, and with no branch that depends on the facts.
 import masks as bit_masks { clear_first_set_bit, first_set_bit }
-import ./condition { Condition, names }
-import ./masks { Layout, MaskTest, MaskTests, Masks, tests_at_once }
+import ./condition { Condition, meaning, names, weakest }
+import ./masks { Layout, MaskTest, MaskTests, Masks, signed, tests_at_once }
 import ./truth { Fact, Truth }
+
+part proofs/gates
 
 // A gate comes just after its inputs and all that feeds them, and its depth is one less than
 // theirs. The gates of depth 0 are the conditions' answers.
@@ -120,12 +122,32 @@ pub inline fn Circuit.each_change(
 
 fn gates_for(conditions: [Condition], layout: Layout) -> List<Gate> {
   proved require every condition in conditions { has_bits_for(layout, condition) }
+  claim are_nested(result, 0) and outputs_in(result, result.size) == conditions.size
+  claim every run: Run {
+    if run.follows(layout, result) { run.answers(conditions, result.size) }
+  }
 
   var gates = List<Gate>()
-  for condition in conditions {
+  for at, condition in conditions {
+    invariant are_nested(gates, 0) and outputs_in(gates, gates.size) == at
+    invariant every run: Run {
+      if run.follows(layout, gates) { run.answers(conditions, gates.size) }
+    }
+
+    spec earlier = gates
     var gate = Gate { test: MaskTest {}, depth: 0 }
     gate.need(condition, true, layout, edit gates)
+    spec inputs = gates
     gates.push(gate)
+    proof one_more_output(earlier, inputs, gates)
+    prove every run: Run {
+      if run.follows(layout, gates) { run.answers(conditions, gates.size) }
+    } by {
+      prove run.follows(layout, inputs) and run.follows(layout, earlier)
+      prove run.inputs(earlier.size, 0) == 1
+      prove run.level(inputs.size) == meaning(condition, run.snapshot).level()
+      one_more_output(earlier, inputs, run.gates)
+    }
   }
 
   gates
@@ -139,7 +161,16 @@ fn Gate.need(
   layout: Layout,
   edit gates: List<Gate>,
 ) {
-  proved require has_bits_for(layout, condition)
+  proved require has_bits_for(layout, condition), are_nested(gates, @depth + 1)
+  claim @depth == old @depth and adds_inputs(old gates, gates, @depth)
+  claim every run: Run {
+    if run.follows(layout, gates) {
+      run.level_at(self, gates.size) == min(
+        run.level_at(old self, old gates.size),
+        signed(meaning(condition, run.snapshot), wanted),
+      )
+    }
+  }
 
   match condition {
     :fact(fact) => {
@@ -147,19 +178,76 @@ fn Gate.need(
       if @test.needs(bit, not wanted) {
         // A test can't need a fact both ways, as `a and not a` does.
         gates.push(Gate { test: MaskTest {}.needing(bit, not wanted), depth: @depth + 1 })
+        prove every run: Run {
+          if run.follows(layout, gates) {
+            run.inputs(gates.size, @depth) == min(
+              run.inputs(old gates.size, @depth),
+              signed(meaning(condition, run.snapshot), wanted),
+            )
+          }
+        } by {
+          prove run.inputs(old gates.size, @depth + 1) == 1
+          prove run.level(old gates.size) == signed(run.masks.truth_at(bit), not wanted)
+        }
       } else {
         @test = @test.needing(bit, wanted)
       }
     }
     :negation(inner) => @need(inner, not wanted, layout, edit gates)
-    :all(parts) if wanted => for part in parts { @need(part, true, layout, edit gates) }
-    :any(parts) if not wanted => for part in parts { @need(part, false, layout, edit gates) }
+    :all(parts) if wanted => @need_each(parts, true, layout, edit gates)
+    :any(parts) if not wanted => @need_each(parts, false, layout, edit gates)
     :all(parts) | :any(parts) => {
       // One part that's `wanted` is enough, so it's only wrong for all of them to be the opposite.
       var opposite = Gate { test: MaskTest {}, depth: @depth + 1 }
-      for part in parts { opposite.need(part, not wanted, layout, edit gates) }
+      opposite.need_each(parts, not wanted, layout, edit gates)
+      spec inputs = gates
       gates.push(opposite)
+      prove every run: Run {
+        if run.follows(layout, gates) {
+          run.inputs(gates.size, @depth) == min(
+            run.inputs(old gates.size, @depth),
+            -weakest(parts, parts.size, not wanted, run.snapshot),
+          )
+        }
+      } by {
+        prove run.follows(layout, inputs)
+        prove run.inputs(old gates.size, @depth + 1) == 1
+        prove run.level(inputs.size) == weakest(parts, parts.size, not wanted, run.snapshot)
+        deeper_gates_are_passed(run.gates, run.masks, old gates.size, inputs.size, @depth)
+      }
     }
+  }
+}
+
+fn Gate.need_each(
+  edit self,
+  parts: [Condition],
+  wanted: Bool,
+  layout: Layout,
+  edit gates: List<Gate>,
+) {
+  proved require every part in parts { has_bits_for(layout, part) }
+  proved require are_nested(gates, @depth + 1)
+  claim @depth == old @depth and adds_inputs(old gates, gates, @depth)
+  claim every run: Run {
+    if run.follows(layout, gates) {
+      run.level_at(self, gates.size) == min(
+        run.level_at(old self, old gates.size),
+        weakest(parts, parts.size, wanted, run.snapshot),
+      )
+    }
+  }
+
+  for at, part in parts {
+    invariant @depth == old @depth and adds_inputs(old gates, gates, @depth)
+    invariant every run: Run {
+      if run.follows(layout, gates) {
+        run.level_at(self, gates.size)
+          == min(run.level_at(old self, old gates.size), weakest(parts, at, wanted, run.snapshot))
+      }
+    }
+
+    @need(part, wanted, layout, edit gates)
   }
 }
 

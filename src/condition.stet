@@ -1,4 +1,5 @@
 // A precondition as it was written, and what it means.
+import ./masks { signed }
 import ./truth { Fact, Truth, negate, recorded, truth_of }
 
 // `all` of nothing is true, and `any` of nothing is false.
@@ -18,6 +19,25 @@ pub spec fn meaning(condition: Condition, snapshot: [Truth]) -> Truth {
       if every part in parts { meaning(part, snapshot) == :no } { :no } else { :unknown }
     }
   }
+}
+
+// The level of "each of the first `count` parts is `wanted`".
+pub spec fn weakest(parts: [Condition], count: Int, wanted: Bool, snapshot: [Truth]) -> Int {
+  decreases count
+  claim -1 <= result <= 1
+  claim if 0 <= count <= parts.size {
+    (result == 1) == every at in 0..count { signed(meaning(parts[at], snapshot), wanted) == 1 }
+  }
+
+  claim if 0 <= count <= parts.size {
+    (result == -1) == any at in 0..count { signed(meaning(parts[at], snapshot), wanted) == -1 }
+  }
+
+  if not 0 < count <= parts.size { return 1 }
+  min(
+    weakest(parts, count - 1, wanted, snapshot),
+    signed(meaning(parts[count - 1], snapshot), wanted),
+  )
 }
 
 // The simplest evaluator, which the tests compare the compiled form and plain.Tree with.

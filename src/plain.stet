@@ -1,6 +1,6 @@
 // The plain evaluator, which the compiled form is measured against. It walks a tree with a node for
 // each `and` and `or`, and looks up one fact at a time.
-import ./condition { Condition, meaning }
+import ./condition { Condition, meaning, weakest }
 import ./masks { signed }
 import ./truth { Fact, Level, Truth, recorded, truth_of }
 
@@ -97,23 +97,4 @@ fn level_of_branch(branch: Tree, snapshot: [Truth]) -> Level {
   claim result == level_of(branch, snapshot)
 
   branch.level(snapshot)
-}
-
-// The level of "each of the first `count` parts is `wanted`".
-spec fn weakest(parts: [Condition], count: Int, wanted: Bool, snapshot: [Truth]) -> Int {
-  decreases count
-  claim -1 <= result <= 1
-  claim if 0 <= count <= parts.size {
-    (result == 1) == every at in 0..count { signed(meaning(parts[at], snapshot), wanted) == 1 }
-  }
-
-  claim if 0 <= count <= parts.size {
-    (result == -1) == any at in 0..count { signed(meaning(parts[at], snapshot), wanted) == -1 }
-  }
-
-  if not 0 < count <= parts.size { return 1 }
-  min(
-    weakest(parts, count - 1, wanted, snapshot),
-    signed(meaning(parts[count - 1], snapshot), wanted),
-  )
 }
