@@ -8,12 +8,12 @@
 //
 // Nothing is multiplied out, so the number of gates grows only in step with the text. They run 64
 // at a time, with a bit for each in a word, and with no branch that depends on the facts.
-import masks as bit_masks { clear_first_set_bit, first_set_bit }
+import masks as bit_masks { Lane64, clear_first_set_bit, first_set_bit }
 import ./condition { Condition, meaning, names, weakest }
 import ./masks { Layout, MaskTest, MaskTests, Masks, signed, tests_at_once }
 import ./truth { Fact, Truth }
 
-part proofs/gates
+part proofs/gates, proofs/words
 
 // A gate comes just after its inputs and all that feeds them, and its depth is one less than
 // theirs. The gates of depth 0 are the conditions' answers.
@@ -252,18 +252,15 @@ fn Gate.need_each(
 }
 
 fn words_for(gates: [Gate]) -> List<Word> {
-  var words = List<Word>(), outputs_before = 0, last_depth = 0
-  for some_gates in gates.chunks(tests_at_once) {
-    var word = Word { outputs_before }
-    for at, gate in some_gates {
-      bit = u64(1) << at
-      word.tests.set(at, gate.test)
-      if gate.depth == 0 { word.outputs |= bit } else { word.add(gate.depth - 1, inputs: bit) }
-      if last_depth > gate.depth { word.add(gate.depth, gates: bit) }
-      last_depth = gate.depth
-    }
+  claim are_words_for(result, gates)
 
-    word.joins.sort_by(join => -join.depth)
+  var words = List<Word>(), outputs_before = 0
+  for at in 0..gates.size.ceil_div(tests_at_once) {
+    invariant words.size == at and every i, word in words { word.holds(gates, 64 * i) }
+    invariant outputs_before == outputs_in(gates, 64 * at)
+
+    word = word_for(gates, at * tests_at_once, outputs_before)
+    proof ones_count_outputs(word, gates, 64 * at, 64)
     outputs_before += word.outputs.count_ones()
     words.push(word)
   }
@@ -271,8 +268,71 @@ fn words_for(gates: [Gate]) -> List<Word> {
   words
 }
 
+// The word that begins with the gate at `first`.
+fn word_for(gates: [Gate], first: Size, outputs_before: Size) -> Word {
+  require first < gates.size
+  proved require outputs_before == outputs_in(gates, first)
+  claim result.holds(gates, first)
+
+  var word = Word { outputs_before }
+  for lane in 0..min(gates.size - first, tests_at_once) {
+    invariant every k in 0..lane { word.tests.has(k, gates[first + k].test) }
+    invariant every k in 0..64 {
+      has_bit(word.outputs, k) == (k < lane and is_at_depth(gates, first + k, 0))
+    }
+
+    invariant have_own_depths(word.joins)
+    invariant every depth: Size, k: Lane64 {
+      has_bit(join_at(word.joins, depth).inputs, k)
+        == (k < lane and is_at_depth(gates, first + k, depth + 1))
+    }
+
+    invariant every depth: Size, k: Lane64 {
+      has_bit(join_at(word.joins, depth).gates, k)
+        == (k < lane and is_joined(gates, first + k, depth))
+    }
+
+    invariant every join in word.joins {
+      any gate in gates { join.depth < gate.depth }
+    }
+
+    (gate, bit) = (gates[first + lane], u64(1) << lane)
+    word.tests.set(lane, gate.test)
+    if gate.depth == 0 { word.outputs |= bit } else { word.add(gate.depth - 1, inputs: bit) }
+    if first + lane > 0 and gates[first + lane - 1].depth > gate.depth {
+      word.add(gate.depth, gates: bit)
+    }
+  }
+
+  prove every join in word.joins { join_at(word.joins, join.depth) == join }
+  prove every join in word.joins { join.marks(gates, first) }
+  prove every depth: Size {
+    is_idle(gates, first, depth) or any join in word.joins { join.depth == depth }
+  }
+
+  word.joins.sort_by(join => -join.depth)
+  prove have_own_depths(word.joins)
+  word
+}
+
 // Marks more bits in the join at `depth`.
 fn Word.add(edit self, depth: Size, gates: u64 = 0, inputs: u64 = 0) {
+  proved require have_own_depths(@joins)
+  claim have_own_depths(@joins)
+  claim every join in @joins {
+    join.depth == depth or any had in old @joins { had.depth == join.depth }
+  }
+
+  claim every other: Size {
+    was = join_at(old @joins, other)
+    join_at(@joins, other)
+      == if other == depth {
+        Join { depth, gates: was.gates | gates, inputs: was.inputs | inputs }
+      } else {
+        was
+      }
+  }
+
   if edit @joins.first_where(join => join.depth == depth) is some(join) {
     join.gates |= gates
     join.inputs |= inputs
