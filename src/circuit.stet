@@ -13,7 +13,7 @@ import ./condition { Condition, meaning, names, weakest }
 import ./masks { Layout, MaskTest, MaskTests, Masks, signed, tests_at_once }
 import ./truth { Fact, Truth }
 
-part proofs/gates, proofs/words
+part proofs/gates, proofs/words, proofs/running
 
 // A gate comes just after its inputs and all that feeds them, and its depth is one less than
 // theirs. The gates of depth 0 are the conditions' answers.
@@ -40,6 +40,32 @@ pub type Circuit {
   pub readonly answer_count: Size,
   pub readonly depth: Size,
   words: List<Word>,
+  gates: ProofOnly<List<Gate>>,
+}
+  claim are_words_for(@words, @gates) and are_nested(@gates, 0)
+  claim every gate in @gates { gate.depth <= @depth }
+  claim @answer_count == @conditions.size and @answer_count == outputs_in(@gates, @gates.size)
+  claim every run: Run {
+    if run.follows(@layout, @gates) { run.answers(@conditions, @gates.size) }
+  }
+
+// The answer that `levels` has for the condition at `position`.
+pub spec fn Circuit.answer_in(self, levels: [Levels], position: Int) -> Truth {
+  opaque
+
+  gate = output_gate(@gates, @gates.size, position)
+  (levels.get(gate / 64) else Levels {}).truth_at(gate % 64)
+}
+
+// Whether `levels` has every condition's answer, for any snapshot that the masks stand for.
+pub spec fn Circuit.has_answers(self, levels: [Levels], masks: Masks) -> Bool {
+  every snapshot: List<Truth> {
+    if masks.stand_for(snapshot, @layout) {
+      every position, condition in @conditions {
+        @answer_in(levels, position) == meaning(condition, snapshot)
+      }
+    }
+  }
 }
 
 pub spec fn has_bits_for(layout: Layout, condition: Condition) -> Bool {
@@ -59,6 +85,7 @@ pub fn Circuit.compile(conditions: [Condition], take layout: Layout) -> Circuit 
     answer_count: conditions.size,
     depth: gates.map(gate => gate.depth).max() else 0,
     words: words_for(gates),
+    gates: proof_only(gates),
   }
 }
 
@@ -67,23 +94,49 @@ pub fn Circuit.word_count(self) -> Size { @words.size }
 // Runs every gate. `carries` is scratch space.
 pub simd fn Circuit.check(self, masks: Masks, edit carries: [Levels], edit levels: [Levels]) {
   require carries.size >= @depth, levels.size == @word_count()
+  claim @has_answers(levels, masks)
   claim never allocates
   claim never frees
+  claim never panics
 
   carries[..@depth].fill(Levels {})
   for at, word in @words {
-    (contradicted, undecided) = word.tests.run(masks)
-    var is_false = contradicted, not_true = contradicted | undecided
-    for join in word.joins {
-      edit carry = carries[join.depth]
-      has_true_input = join.any_input(~not_true, edit carry.is_false)
-      has_input_not_false = join.any_input(~is_false, edit carry.not_true)
-      is_false |= has_true_input
-      not_true |= has_input_not_false
-    }
+    invariant @place_of(at).has_carries(carries, masks, 0)
+    invariant every done in 0..at { levels[done].are_for(@gates, masks, 64 * done) }
 
-    levels[at] = Levels { not_true, is_false }
+    levels[at] = word.run(masks, edit carries, proof_only(@place_of(at)))
   }
+
+  prove every snapshot: List<Truth>, position: Size {
+    if masks.stand_for(snapshot, @layout) and position < @answer_count {
+      @answer_in(levels, position) == meaning(@conditions[position], snapshot)
+    }
+  } by {
+    output_has_answer(self, levels, masks, snapshot, position)
+  }
+}
+
+inline fn Word.run(self, masks: Masks, edit carries: [Levels], place: ProofOnly<Place>) -> Levels {
+  proved require @is_at(place) and place.has_carries(carries, masks, 0)
+  claim place.has_carries(carries, masks, 64) and result.are_for(place.gates, masks, place.first)
+
+  (contradicted, undecided) = @tests.run(masks)
+  var levels = Levels { not_true: contradicted | undecided, is_false: contradicted }
+  proof joins_can_start(self, place, masks, carries, levels)
+  for at, join in @joins {
+    invariant @has_carries_after(at, place, masks, carries)
+      and @has_levels_after(at, place, masks, levels)
+
+    proof joins_go_upward(self, place, at)
+    edit carry = carries[join.depth]
+    proof join_gives_inputs(join, place.gates, masks, place.first, levels, carry)
+    has_true_input = join.any_input(~levels.not_true, edit carry.is_false)
+    has_input_not_false = join.any_input(~levels.is_false, edit carry.not_true)
+    levels.is_false |= has_true_input
+    levels.not_true |= has_input_not_false
+  }
+
+  levels
 }
 
 // Marks each of the join's gates that has an input in `marked`.
@@ -92,6 +145,14 @@ pub simd fn Circuit.check(self, masks: Masks, edit carries: [Levels], edit level
 // bits to a run carries a one out of its top, onto the gate's bit. `carry` takes a run that crosses
 // the end of a word into the next word that has a join at this depth.
 inline fn Join.any_input(self, marked: u64, edit carry: u64) -> u64 {
+  proved require @gates & @inputs == 0, carry <= 1
+  claim every lane in 0..64 {
+    has_bit(result, lane) == (has_bit(@gates, lane) and @reaches(marked, old carry, lane))
+  }
+
+  claim carry == u64(@reaches(marked, old carry, 64))
+
+  proof sum_carries_inputs(self, marked, carry)
   between = ~@gates
   sum = between +% ((marked & @inputs) | carry)
   carry = u64(sum < between)
