@@ -1,5 +1,6 @@
 // A whole runbook, compiled. It may name any number of facts, so its steps are split into groups
 // that name at most 64 between them, and each group gets a circuit and a pair of masks of its own.
+import ./changes { Changes }
 import ./circuit { Circuit, Levels }
 import ./condition { Condition, names }
 import ./masks { Masks, max_facts, pack }
@@ -64,7 +65,7 @@ pub fn Checker.workspace(self) -> Workspace {
   }
 }
 
-// Leaves every step's answer in `workspace.levels`, for `answers` or `each_change` to read.
+// Leaves every step's answer in `workspace.levels`, for `answers` or `update` to read.
 pub fn Checker.answer(self, snapshot: [Truth], edit workspace: Workspace) {
   claim never allocates
   claim never frees
@@ -106,31 +107,29 @@ pub fn Checker.check(self, masks: [Masks], edit carries: [Levels], edit levels: 
   }
 }
 
-// Calls `change` with each step whose answer has changed, and its new answer. In a new workspace's
-// levels, every answer is true.
-pub inline fn Checker.each_change(
+// Brings `answers` from those in `before` to those in `after`. `scratch` is left empty.
+pub fn Checker.update(
   self,
   before: [Levels],
   after: [Levels],
-  change: fn(Size, Truth),
+  edit scratch: Changes,
+  edit answers: [Truth],
 ) {
+  scratch.make_room(answers.size)
   var start = 0, first_step = 0
   for circuit in @circuits {
     end = start + circuit.word_count()
-    circuit.each_change(before[start..end], after[start..end], (at, answer) => {
-      change(first_step + at, answer)
-    })
-
+    circuit.note_changes(before[start..end], after[start..end], first_step, edit scratch)
     start = end
     first_step += circuit.answer_count
   }
+
+  scratch.apply(edit answers)
 }
 
 pub fn Checker.answers(self, levels: [Levels]) -> List<Truth> {
   var answers = List.filled(@circuits.sum(circuit => circuit.answer_count), Truth.yes)
-  @each_change(List.filled(levels.size, Levels {}), levels, (step, answer) => {
-    answers[step] = answer
-  })
-
+  var scratch = Changes.new()
+  @update(List.filled(levels.size, Levels {}), levels, edit scratch, edit answers)
   answers
 }

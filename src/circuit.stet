@@ -9,11 +9,12 @@
 // Nothing is multiplied out, so the number of gates grows only in step with the text. They run 64
 // at a time, with a bit for each in a word, and with no branch that depends on the facts.
 import masks as bit_masks { Lane64, clear_first_set_bit, first_set_bit }
+import ./changes { Changes }
 import ./condition { Condition, meaning, names, weakest }
 import ./masks { Layout, MaskTest, MaskTests, Masks, signed, tests_at_once }
 import ./truth { Fact, Truth }
 
-part proofs/gates, proofs/words, proofs/running
+part proofs/gates, proofs/words, proofs/running, proofs/outputs
 
 // A gate comes just after its inputs and all that feeds them, and its depth is one less than
 // theirs. The gates of depth 0 are the conditions' answers.
@@ -159,26 +160,112 @@ inline fn Join.any_input(self, marked: u64, edit carry: u64) -> u64 {
   sum & @gates
 }
 
-// Calls `change` with the position and the new answer of each condition whose answer has changed.
-pub inline fn Circuit.each_change(
+// Adds the new answer of each condition whose answer has changed. The first is step `first_step`.
+pub inline fn Circuit.note_changes(
   self,
   before: [Levels],
   after: [Levels],
-  change: fn(Size, Truth),
+  first_step: Size,
+  edit changes: Changes,
 ) {
   require before.size == @word_count(), after.size == @word_count()
+  claim @has_noted(before, after, first_step, old changes, changes, @answer_count)
 
   for at, word in @words {
+    invariant @has_noted(
+      before,
+      after,
+      first_step,
+      old changes,
+      changes,
+      outputs_in(@gates, 64 * at),
+    )
+
     (was, now) = (before[at], after[at])
     var changed = ((was.not_true ^ now.not_true) | (was.is_false ^ now.is_false)) & word.outputs
+    spec var lane = 0
     while changed != 0 {
+      invariant 0 <= lane <= 64 and every k in 0..64 {
+        has_bit(changed, k) == (k >= lane and word.has_changed(was, now, k))
+      }
+
+      invariant @has_noted(
+        before,
+        after,
+        first_step,
+        old changes,
+        changes,
+        outputs_in(@gates, 64 * at + lane),
+      )
+
       gate = first_set_bit(changed)
+      proof unchanged_gates_are_passed(
+        self,
+        before,
+        after,
+        first_step,
+        old changes,
+        changes,
+        at,
+        lane,
+        gate,
+      )
       position = word.outputs_before + (word.outputs & ((u64(1) << gate) - 1)).count_ones()
       steps_down = Int((now.not_true >> gate) & 1) + Int((now.is_false >> gate) & 1)
-      change(position, Truth.all[Int(Truth.yes) - steps_down])
+      proof output_is_found(self, after, at, gate)
+      prove position == outputs_in(@gates, 64 * at + gate)
+      prove Truth.all[Int(Truth.yes) - steps_down] == @answer_in(after, position)
+      changes.add(first_step + position, Truth.all[Int(Truth.yes) - steps_down])
       changed = clear_first_set_bit(changed)
+      spec lane = gate + 1
+    }
+
+    proof unchanged_gates_are_passed(
+      self,
+      before,
+      after,
+      first_step,
+      old changes,
+      changes,
+      at,
+      lane,
+      64,
+    )
+  }
+
+  prove outputs_in(@gates, 64 * @words.size) == @answer_count by {
+    outputs_grow(@gates, @gates.size, 64 * @words.size)
+  }
+}
+
+// Whether `changes` adds to `earlier` the new answer of each of the first `count` conditions,
+// unless that's the same as before, and adds nothing about any other step.
+pub spec fn Circuit.has_noted(
+  self,
+  before: [Levels],
+  after: [Levels],
+  first_step: Size,
+  earlier: Changes,
+  changes: Changes,
+  count: Int,
+) -> Bool {
+  earlier.list().is_prefix_of(changes.list()) and every step: Size {
+    position = step - first_step
+    is_kept = changes.latest(step) == earlier.latest(step)
+    if 0 <= position < count {
+      answer = @answer_in(after, position)
+      changes.latest(step) == answer or (is_kept and @answer_in(before, position) == answer)
+    } else {
+      is_kept
     }
   }
+}
+
+// Levels in which nothing is set say that every condition is true.
+pub proof fn blank_levels_are_true(circuit: Circuit, levels: [Levels]) {
+  require every word in levels { word == Levels {} }
+
+  claim every position: Size { circuit.answer_in(levels, position) == :yes }
 }
 
 fn gates_for(conditions: [Condition], layout: Layout) -> List<Gate> {

@@ -9,8 +9,10 @@ fn answers_of(circuit: Circuit, snapshot: [Truth]) -> List<Truth> {
   var carries = List.filled(circuit.depth, junk), levels = List.filled(circuit.word_count(), junk)
   circuit.check(pack(snapshot, circuit.layout), edit carries, edit levels)
 
-  var answers = List.filled(circuit.answer_count, Truth.yes)
-  circuit.each_change(levels.map(_ => Levels {}), levels, (at, answer) => { answers[at] = answer })
+  var answers = List.filled(circuit.answer_count, Truth.yes), changes = Changes.new()
+  changes.make_room(circuit.answer_count)
+  circuit.note_changes(levels.map(_ => Levels {}), levels, 0, edit changes)
+  changes.apply(edit answers)
   answers
 }
 

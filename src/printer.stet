@@ -3,9 +3,10 @@
 // One snapshot's lines are nearly the same as the last one's. So the buffer isn't cleared after
 // it's written out, and lines that land where earlier ones did just have their answers corrected.
 import printf { replace_control_chars }
+import ./changes { Change }
 import ./runbook { Step }
 import ./segment { Segment }
-import ./tracker { Change, History }
+import ./tracker { History }
 import ./truth { Truth }
 
 // A line is an indent, the answer padded to eight bytes, a space and the step's name.
@@ -61,9 +62,9 @@ pub fn Printer.print<E>(edit self, segment: Segment, history: History, write: fn
     if printed.get(fresh) is some(was)
         and was.start == now.start
         and (now.change_count - was.change_count) * bytes_per_correction <= @lines.size {
-      correct(edit target, @answer_offsets, history.changes[was.change_count..end])
+      correct(edit target, @answer_offsets, history.changes.list()[was.change_count..end])
     } else {
-      correct(edit @lines, @answer_offsets, history.changes[changes_in_lines..end])
+      correct(edit @lines, @answer_offsets, history.changes.list()[changes_in_lines..end])
       changes_in_lines = end
       target.copy_from(@lines)
     }

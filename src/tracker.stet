@@ -1,15 +1,13 @@
 // Follows the answers through a segment. Only the circuits that name a changed fact are run again.
+import ./changes { Changes }
 import ./checker { Checker }
 import ./circuit { Levels }
 import ./masks { Bit }
 import ./segment { Segment }
-import ./truth { Truth }
-
-pub data Change { step: u32, answer: Truth }
 
 // How the answers change from each snapshot to the next. Those of snapshot i end at `ends[i]`, and
 // before the first, every answer is true.
-pub data History { changes: List<Change>, ends: List<u32> }
+pub data History { changes: Changes, ends: List<u32> }
 
 // Where a circuit's words and steps begin, among all of the checker's.
 data Start { word: Size, step: Size }
@@ -37,7 +35,7 @@ pub simd fn Tracker.history(self, segment: Segment) -> History {
   @checker.pack(segment.start, edit workspace.masks)
 
   var stale = List.filled_by(circuits.size, at => at), is_stale = List.filled(circuits.size, true)
-  var facts = segment.change_reader(), changes = List<Change>(), ends = List<u32>()
+  var facts = segment.change_reader(), changes = Changes.new(), ends = List<u32>()
   for _ in 0..segment.count {
     facts.next(
       (fact, truth) => for use in @uses_by_fact[fact] {
@@ -53,15 +51,13 @@ pub simd fn Tracker.history(self, segment: Segment) -> History {
       edit now = workspace.levels[start.word..start.word + circuit.word_count()]
       edit before = levels_before[start.word..start.word + circuit.word_count()]
       circuit.check(workspace.masks[at], edit workspace.carries, edit now)
-      circuit.each_change(before, now, (position, answer) => {
-        changes.push(Change { step: u32(start.step + position), answer })
-      })
-
+      changes.make_room(circuit.answer_count)
+      circuit.note_changes(before, now, start.step, edit changes)
       before.copy_from(now)
     }
 
     stale.clear()
-    ends.push(u32(changes.size))
+    ends.push(u32(changes.count))
   }
 
   History { changes, ends }

@@ -1,6 +1,7 @@
 // Runs both evaluators on every snapshot, with the clock going, and compares their answers.
 import cores
 import ./audit { Findings }
+import ./changes { Changes }
 import ./checker { Checker }
 import ./circuit { Levels }
 import ./masks { Masks }
@@ -38,7 +39,7 @@ data Slot { truths: List<Truth>, masks: List<Masks>, plain: List<Truth>, levels:
 
 fn run_on(segment: Segment, steps: [Tree], checker: Checker) -> (List<Lap>, Findings) {
   var workspace = checker.workspace(), truths = copy segment.start
-  var compiled = checker.answers(workspace.levels)
+  var compiled = checker.answers(workspace.levels), scratch = Changes.new()
   var slots = List.filled(min(lap_size(steps.size), segment.count), Slot {
     truths,
     masks: workspace.masks,
@@ -72,10 +73,7 @@ fn run_on(segment: Segment, steps: [Tree], checker: Checker) -> (List<Lap>, Find
     })
 
     for at, slot in lap {
-      checker.each_change(workspace.levels, slot.levels, (step, answer) => {
-        compiled[step] = answer
-      })
-
+      checker.update(workspace.levels, slot.levels, edit scratch, edit compiled)
       workspace.levels.copy_from(slot.levels)
       findings.compare(slot.plain, compiled, () => segment.label(done + at))
     }

@@ -1,0 +1,104 @@
+// Why the changes that are read from a circuit's levels go to the right conditions.
+part of circuit
+
+spec fn Word.has_changed(self, was: Levels, now: Levels, lane: Int) -> Bool {
+  has_bit(@outputs, lane)
+    and (has_bit(was.not_true, lane) != has_bit(now.not_true, lane)
+      or has_bit(was.is_false, lane) != has_bit(now.is_false, lane))
+}
+
+proof fn outputs_grow(gates: [Gate], fewer: Int, more: Int) {
+  require 0 <= fewer <= more
+  decreases more
+
+  claim outputs_in(gates, fewer) <= outputs_in(gates, more) <= outputs_in(gates, gates.size)
+  claim if fewer >= gates.size { outputs_in(gates, fewer) == outputs_in(gates, more) }
+
+  prove every count in 0..more + 1 {
+    outputs_in(gates, min(fewer, count)) <= outputs_in(gates, count)
+  }
+
+  prove every count in 0..gates.size + 1 {
+    outputs_in(gates, min(more, count)) <= outputs_in(gates, count)
+  }
+
+  prove every count in gates.size..max(more, gates.size) + 1 {
+    outputs_in(gates, count) == outputs_in(gates, gates.size)
+  }
+}
+
+// Counting the outputs before a gate gives the position of the condition that it answers.
+proof fn output_is_found(circuit: Circuit, levels: [Levels], at: Size, lane: Lane64) {
+  require at < circuit.words.size, levels.size == circuit.words.size
+  require has_bit(circuit.words[at].outputs, lane)
+
+  spec position = outputs_in(circuit.gates, 64 * at + lane)
+  claim position == circuit.words[at].outputs_before + ones_below(circuit.words[at].outputs, lane)
+  claim outputs_in(circuit.gates, 64 * at + lane + 1) == position + 1
+  claim circuit.answer_in(levels, position) == levels[at].truth_at(lane)
+
+  gates = circuit.gates
+  ones_count_outputs(circuit.words[at], gates, 64 * at, lane)
+  outputs_grow(gates, 64 * at + lane + 1, gates.size)
+  found = output_gate(gates, gates.size, position)
+  if found < 64 * at + lane { outputs_grow(gates, found + 1, 64 * at + lane) }
+  if found > 64 * at + lane { outputs_grow(gates, 64 * at + lane + 1, found) }
+  prove found == 64 * at + lane
+}
+
+proof fn unchanged_gates_are_passed(
+  circuit: Circuit,
+  before: [Levels],
+  after: [Levels],
+  first_step: Size,
+  earlier: Changes,
+  changes: Changes,
+  at: Size,
+  start: Int,
+  end: Int,
+) {
+  require at < circuit.words.size, before.size == circuit.words.size, after.size == before.size
+  require 0 <= start <= end <= 64
+  require every lane in start..end {
+    not circuit.words[at].has_changed(before[at], after[at], lane)
+  }
+
+  require circuit.has_noted(
+    before,
+    after,
+    first_step,
+    earlier,
+    changes,
+    outputs_in(circuit.gates, 64 * at + start),
+  )
+  decreases end
+
+  claim circuit.has_noted(
+    before,
+    after,
+    first_step,
+    earlier,
+    changes,
+    outputs_in(circuit.gates, 64 * at + end),
+  )
+
+  if start < end {
+    unchanged_gates_are_passed(
+      circuit,
+      before,
+      after,
+      first_step,
+      earlier,
+      changes,
+      at,
+      start,
+      end - 1,
+    )
+    if has_bit(circuit.words[at].outputs, end - 1) {
+      output_is_found(circuit, before, at, end - 1)
+      output_is_found(circuit, after, at, end - 1)
+    } else {
+      prove outputs_in(circuit.gates, 64 * at + end) == outputs_in(circuit.gates, 64 * at + end - 1)
+    }
+  }
+}
