@@ -1,18 +1,57 @@
 // A whole runbook, compiled. It may name any number of facts, so its steps are split into groups
 // that name at most 64 between them, and each group gets a circuit and a pair of masks of its own.
 import ./changes { Changes }
-import ./circuit { Circuit, Levels }
-import ./condition { Condition, names }
+import ./circuit { Circuit, Levels, blank_levels_are_true }
+import ./condition { Condition, definite_answers_last, fills_in, meaning, names }
 import ./masks { Masks, max_facts, pack }
+import ./plain { Tree }
 import ./truth { Fact, Truth }
 
-pub type Checker { pub readonly circuits: List<Circuit> }
+part proofs/groups
+
+// Where a circuit's words and steps begin, among all of the checker's.
+pub data Start { word: Size, step: Size }
+
+pub type Checker {
+  pub readonly circuits: List<Circuit>,
+  pub readonly starts: List<Start>,  // for each circuit, and then for the end
+  pub readonly depth: Size,
+}
+  claim are_starts_of(@starts, @circuits)
+  claim every circuit in @circuits { circuit.depth <= @depth }
 
 // The precondition of each step that this was compiled from.
 pub spec fn Checker.conditions(self) -> [Condition] { conditions_of(@circuits) }
 
 spec fn conditions_of(circuits: [Circuit]) -> [Condition] {
   circuits.flat_map(circuit => circuit.conditions)
+}
+
+pub fn Checker.step_count(self) -> Size { @starts[@circuits.size].step }
+
+pub fn Checker.word_count(self) -> Size { @starts[@circuits.size].word }
+
+// The part of `levels` that belongs to the circuit at `at`.
+pub spec fn Checker.part_of(self, levels: [Levels], at: Int) -> [Levels] {
+  if 0 <= at < @circuits.size and levels.size == @word_count() {
+    levels[@starts[at].word..@starts[at + 1].word]
+  } else {
+    []
+  }
+}
+
+// The answer that `levels` has for `step`.
+pub spec fn Checker.answer_in(self, levels: [Levels], step: Int) -> Truth {
+  if not 0 <= step < @step_count() { return :unknown }
+  at = circuit_of(@starts, @circuits.size, step)
+  @circuits[at].answer_in(@part_of(levels, at), step - @starts[at].step)
+}
+
+// Whether `levels` has the answer of Kleene's logic for every step.
+pub spec fn Checker.has_answers(self, levels: [Levels], snapshot: [Truth]) -> Bool {
+  every step, condition in @conditions() {
+    @answer_in(levels, step) == meaning(condition, snapshot)
+  }
 }
 
 pub spec fn Checker.is_packing(self, masks: [Masks], snapshot: [Truth]) -> Bool {
@@ -54,19 +93,36 @@ pub fn Checker.compile(conditions: [Condition]) -> Checker {
   }
 
   circuits.push(Circuit.compile(conditions[group_start..], group_facts.keys()))
-  Checker { circuits }
+  Checker.of(circuits)
+}
+
+fn Checker.of(take circuits: List<Circuit>) -> Checker {
+  claim result.circuits == old circuits
+
+  var starts: List<Start> = [Start { word: 0, step: 0 }], depth: Size = 0
+  for at, circuit in circuits {
+    invariant are_starts_of(starts, circuits[..at])
+    invariant every i in 0..at { circuits[i].depth <= depth }
+
+    Start { word, step } = starts[at]
+    starts.push(Start { word: word + circuit.word_count(), step: step + circuit.answer_count })
+    depth = max(depth, circuit.depth)
+  }
+
+  Checker { circuits, starts, depth }
 }
 
 pub fn Checker.workspace(self) -> Workspace {
   Workspace {
     masks: List.filled(@circuits.size, Masks {}),
-    carries: List.filled(@circuits.map(circuit => circuit.depth).max() else 0, Levels {}),
-    levels: List.filled(@circuits.sum(circuit => circuit.word_count()), Levels {}),
+    carries: List.filled(@depth, Levels {}),
+    levels: List.filled(@word_count(), Levels {}),
   }
 }
 
 // Leaves every step's answer in `workspace.levels`, for `answers` or `update` to read.
 pub fn Checker.answer(self, snapshot: [Truth], edit workspace: Workspace) {
+  claim @has_answers(workspace.levels, snapshot)
   claim never allocates
   claim never frees
 
@@ -74,40 +130,44 @@ pub fn Checker.answer(self, snapshot: [Truth], edit workspace: Workspace) {
   @check(workspace.masks, edit workspace.carries, edit workspace.levels)
 }
 
-tested claim every conditions: List<Condition>, snapshot: List<Truth> {
-  if every condition in conditions { condition.facts().size <= 64 } {
-    compiled_answers(conditions, snapshot) == conditions.map(one => one.evaluate(snapshot))
-  }
-}
-
-spec fn compiled_answers(conditions: [Condition], snapshot: [Truth]) -> List<Truth> {
-  checker = Checker.compile(conditions) catch _ { return [] }
-  var workspace = checker.workspace()
-  checker.answer(snapshot, edit workspace)
-  checker.answers(workspace.levels)
-}
-
 // The first half of `answer`.
 pub fn Checker.pack(self, snapshot: [Truth], edit masks: [Masks]) {
   require masks.size == @circuits.size
   claim @is_packing(masks, snapshot)
+  claim never allocates
+  claim never frees
+  claim never panics
 
   for at, circuit in @circuits { masks[at] = pack(snapshot, circuit.layout) }
 }
 
 // The second half of `answer`.
 pub fn Checker.check(self, masks: [Masks], edit carries: [Levels], edit levels: [Levels]) {
-  require masks.size == @circuits.size
+  require masks.size == @circuits.size, carries.size >= @depth, levels.size == @word_count()
+  claim every snapshot: List<Truth> {
+    if @is_packing(masks, snapshot) { @has_answers(levels, snapshot) }
+  }
 
-  var start = 0
+  claim never allocates
+  claim never frees
+  claim never panics
+
   for at, circuit in @circuits {
-    end = start + circuit.word_count()
-    circuit.check(masks[at], edit carries, edit levels[start..end])
-    start = end
+    invariant every done in 0..at { @circuits[done].has_run(@part_of(levels, done), masks[done]) }
+
+    spec before = levels
+    circuit.check(masks[at], edit carries, edit levels[@starts[at].word..@starts[at + 1].word])
+    prove every done in 0..at { @part_of(levels, done) == @part_of(before, done) }
+  }
+
+  prove every snapshot: List<Truth> {
+    if @is_packing(masks, snapshot) { @has_answers(levels, snapshot) }
+  } by {
+    circuits_answer_for_all(self, levels, masks, snapshot)
   }
 }
 
-// Brings `answers` from those in `before` to those in `after`. `scratch` is left empty.
+// Brings `answers` from those in `before` to those in `after`.
 pub fn Checker.update(
   self,
   before: [Levels],
@@ -115,21 +175,82 @@ pub fn Checker.update(
   edit scratch: Changes,
   edit answers: [Truth],
 ) {
+  require before.size == @word_count(), after.size == @word_count(), answers.size == @step_count()
+  require scratch.count == 0
+  proved require every step, answer in answers { answer == @answer_in(before, step) }
+  claim every step, answer in answers { answer == @answer_in(after, step) }
+  claim scratch.count == 0
+
   scratch.make_room(answers.size)
-  var start = 0, first_step = 0
-  for circuit in @circuits {
-    end = start + circuit.word_count()
-    circuit.note_changes(before[start..end], after[start..end], first_step, edit scratch)
-    start = end
-    first_step += circuit.answer_count
+  for at, circuit in @circuits {
+    invariant every step in 0..@starts[at].step {
+      (scratch.latest(step) else @answer_in(before, step)) == @answer_in(after, step)
+    }
+
+    invariant every step in @starts[at].step..@step_count() { scratch.latest(step) is none }
+
+    (start, end) = (@starts[at], @starts[at + 1])
+    proof steps_of_circuit(self, at)
+    circuit.note_changes(
+      before[start.word..end.word],
+      after[start.word..end.word],
+      start.step,
+      edit scratch,
+    )
   }
 
   scratch.apply(edit answers)
 }
 
 pub fn Checker.answers(self, levels: [Levels]) -> List<Truth> {
-  var answers = List.filled(@circuits.sum(circuit => circuit.answer_count), Truth.yes)
-  var scratch = Changes.new()
-  @update(List.filled(levels.size, Levels {}), levels, edit scratch, edit answers)
+  claim result.size == @conditions().size
+  claim every step, answer in result { answer == @answer_in(levels, step) }
+
+  var answers = List.filled(@step_count(), Truth.yes), scratch = Changes.new()
+  blank = List.filled(levels.size, Levels {})
+  proof blank_workspace_is_true(self, blank)
+  proof steps_are_counted(self)
+  @update(blank, levels, edit scratch, edit answers)
   answers
+}
+
+// The compiled form from start to finish, for the two claims below.
+fn compiled_answers(conditions: [Condition], snapshot: List<Truth>) -> List<Truth> {
+  claim if succeeds {
+    result == conditions.map(condition => meaning(condition, snapshot))
+  }
+
+  checker = Checker.compile(conditions)
+  var workspace = checker.workspace()
+  checker.answer(snapshot, edit workspace)
+  checker.answers(workspace.levels)
+}
+
+// Every step's compiled answer is the plain evaluator's.
+pub proof fn compiled_answers_are_plain(
+  conditions: [Condition],
+  snapshot: List<Truth>,
+  step: Size,
+) {
+  require step < conditions.size
+
+  claim if compiled_answers(conditions, snapshot) returns answers {
+    if Tree.of(conditions[step]) returns tree { answers[step] == tree.evaluate(snapshot) }
+  }
+}
+
+// A compiled true or false stays the same, whichever unknown facts are filled in, and either way.
+pub proof fn compiled_answers_last(
+  conditions: [Condition],
+  earlier: List<Truth>,
+  later: List<Truth>,
+  step: Size,
+) {
+  require step < conditions.size, fills_in(later, earlier)
+
+  claim if compiled_answers(conditions, earlier) returns first and first[step] != :unknown {
+    if compiled_answers(conditions, later) returns second { second[step] == first[step] }
+  }
+
+  definite_answers_last(conditions[step], earlier, later)
 }

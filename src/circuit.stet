@@ -58,14 +58,16 @@ pub spec fn Circuit.answer_in(self, levels: [Levels], position: Int) -> Truth {
   (levels.get(gate / 64) else Levels {}).truth_at(gate % 64)
 }
 
-// Whether `levels` has every condition's answer, for any snapshot that the masks stand for.
-pub spec fn Circuit.has_answers(self, levels: [Levels], masks: Masks) -> Bool {
+pub spec fn Circuit.has_answers(self, levels: [Levels], snapshot: [Truth]) -> Bool {
+  every position, condition in @conditions {
+    @answer_in(levels, position) == meaning(condition, snapshot)
+  }
+}
+
+// Whether `levels` has the answers for any snapshot that the masks stand for.
+pub spec fn Circuit.has_run(self, levels: [Levels], masks: Masks) -> Bool {
   every snapshot: List<Truth> {
-    if masks.stand_for(snapshot, @layout) {
-      every position, condition in @conditions {
-        @answer_in(levels, position) == meaning(condition, snapshot)
-      }
-    }
+    if masks.stand_for(snapshot, @layout) { @has_answers(levels, snapshot) }
   }
 }
 
@@ -95,7 +97,7 @@ pub fn Circuit.word_count(self) -> Size { @words.size }
 // Runs every gate. `carries` is scratch space.
 pub simd fn Circuit.check(self, masks: Masks, edit carries: [Levels], edit levels: [Levels]) {
   require carries.size >= @depth, levels.size == @word_count()
-  claim @has_answers(levels, masks)
+  claim @has_run(levels, masks)
   claim never allocates
   claim never frees
   claim never panics
