@@ -37,12 +37,12 @@ pub simd fn Tracker.history(self, segment: Segment) -> History {
   var stale = List.filled_by(circuits.size, at => at), is_stale = List.filled(circuits.size, true)
   var facts = segment.change_reader(), changes = Changes.new(), ends = List<u32>()
   for _ in 0..segment.count {
-    facts.next(
-      (fact, truth) => for use in @uses_by_fact[fact] {
+    while facts.next() is some((fact, truth)) {
+      for use in @uses_by_fact[fact] {
         workspace.masks[use.circuit].set(use.bit, truth)
         if not replace(edit is_stale[use.circuit], true) { stale.push(use.circuit) }
       }
-    )
+    }
 
     for at in stale {
       is_stale[at] = false

@@ -51,7 +51,7 @@ fn run_on(segment: Segment, steps: [Tree], checker: Checker) -> (List<Lap>, Find
   while done < segment.count {
     edit lap = slots.first_items(segment.count - done)
     for edit slot in lap {
-      changes.next((fact, truth) => { truths[fact] = truth })
+      changes.advance(edit truths)
       slot.truths.copy_from(truths)
     }
 
