@@ -1,64 +1,186 @@
 // Follows the answers through a segment. Only the circuits that name a changed fact are run again.
-import ./changes { Changes }
-import ./checker { Checker }
+import ./changes { Change, Changes, last_answer }
+import ./checker {
+  Checker, Workspace, blank_workspace_is_true, circuits_answer_for_all, steps_are_counted,
+  steps_of_circuit,
+}
 import ./circuit { Levels }
+import ./condition { meaning }
 import ./masks { Bit }
-import ./segment { Segment }
+import ./segment { ChangeReader, Segment }
+import ./truth { Fact, Truth }
+import ./worklist { Worklist }
+
+part proofs/tracking
 
 // How the answers change from each snapshot to the next. Those of snapshot i end at `ends[i]`, and
 // before the first, every answer is true.
 pub data History { changes: Changes, ends: List<u32> }
 
-// Where a circuit's words and steps begin, among all of the checker's.
-data Start { word: Size, step: Size }
+pub spec fn History.answer(self, snapshot: Int, step: Int) -> Truth {
+  require 0 <= snapshot < @ends.size
+
+  last_answer(@changes.list()[..min(@ends[snapshot], @changes.count)], step) else :yes
+}
 
 // One of the bits that stand for a fact.
 data Use { circuit: Size, bit: Bit }
 
-pub type Tracker { checker: read Checker, starts: List<Start>, uses_by_fact: List<List<Use>> }
+pub type Tracker { pub readonly checker: read Checker, uses_by_fact: List<List<Use>> }
+  claim has_only_uses(@uses_by_fact, @checker)
+  claim every at, circuit in @checker.circuits { has_uses(@uses_by_fact, at, circuit.layout) }
+
+// The `stale` circuits haven't run since their masks changed. The workspace's levels are scratch
+// space, and `noted` has those that the changes so far were read from.
+data Progress { workspace: Workspace, noted: List<Levels>, stale: Worklist }
 
 pub fn Tracker.new(checker: read Checker, fact_count: Size) -> Tracker {
-  var starts = List<Start>(), next = Start { word: 0, step: 0 }
+  claim identical(result.checker, checker)
+
   var uses_by_fact = List.filled(fact_count, List<Use>())
   for at, circuit in checker.circuits {
-    starts.push(next)
-    next = Start { word: next.word + circuit.word_count(), step: next.step + circuit.answer_count }
-    for bit, fact in circuit.layout { uses_by_fact[fact].push(Use { circuit: at, bit }) }
+    invariant has_only_uses(uses_by_fact, checker)
+    invariant every done in 0..at { has_uses(uses_by_fact, done, checker.circuits[done].layout) }
+
+    for bit, fact in circuit.layout {
+      invariant has_only_uses(uses_by_fact, checker)
+        and has_uses(uses_by_fact, at, circuit.layout[..bit])
+      invariant every done in 0..at { has_uses(uses_by_fact, done, checker.circuits[done].layout) }
+
+      uses_by_fact[fact].push(Use { circuit: at, bit })
+    }
   }
 
-  Tracker { checker, starts, uses_by_fact }
+  Tracker { checker, uses_by_fact }
 }
 
 pub simd fn Tracker.history(self, segment: Segment) -> History {
-  circuits = @checker.circuits
-  var workspace = @checker.workspace(), levels_before = copy workspace.levels
-  @checker.pack(segment.start, edit workspace.masks)
+  // No answer is ever left stale.
+  claim result.ends.size == segment.count and every at, snapshot in segment.truths {
+    every step, condition in @checker.conditions() {
+      result.answer(at, step) == meaning(condition, snapshot)
+    }
+  }
 
-  var stale = List.filled_by(circuits.size, at => at), is_stale = List.filled(circuits.size, true)
+  workspace = @checker.workspace()
+  var progress = Progress {
+    workspace,
+    noted: workspace.levels,
+    stale: Worklist.full(@checker.circuits.size),
+  }
+
+  @checker.pack(segment.start, edit progress.workspace.masks)
+  proof blank_workspace_is_true(@checker, progress.noted)
+
   var facts = segment.change_reader(), changes = Changes.new(), ends = List<u32>()
-  for _ in 0..segment.count {
-    while facts.next() is some((fact, truth)) {
-      for use in @uses_by_fact[fact] {
-        workspace.masks[use.circuit].set(use.bit, truth)
-        if not replace(edit is_stale[use.circuit], true) { stale.push(use.circuit) }
-      }
+  for done in 0..segment.count {
+    invariant facts.snapshots == segment.truths and facts.done() == done and ends.size == done
+    invariant progress.is_at(@checker, facts.truths()) and progress.has_noted(@checker, changes)
+    invariant every at, end in ends {
+      end <= changes.count and are_answers(changes.list()[..end], @checker, segment.truths[at])
     }
 
-    for at in stale {
-      is_stale[at] = false
-      circuit = circuits[at]
-      start = @starts[at]
-      edit now = workspace.levels[start.word..start.word + circuit.word_count()]
-      edit before = levels_before[start.word..start.word + circuit.word_count()]
-      circuit.check(workspace.masks[at], edit workspace.carries, edit now)
-      changes.make_room(circuit.answer_count)
-      circuit.note_changes(before, now, start.step, edit changes)
-      before.copy_from(now)
-    }
-
-    stale.clear()
+    spec earlier = changes.list()
+    changes.make_room(@checker.step_count())
+    @check_next(edit facts, edit progress, edit changes)
+    prove every end in ends { changes.list()[..end] == earlier[..end] }
     ends.push(u32(changes.count))
   }
 
   History { changes, ends }
+}
+
+// Checks the next snapshot, and adds each answer that's changed. There has to be room for them.
+inline fn Tracker.check_next(
+  self,
+  edit facts: ChangeReader,
+  edit progress: Progress,
+  edit changes: Changes,
+) {
+  proved require 0 <= facts.done() < facts.snapshots.size
+  proved require progress.is_at(@checker, facts.truths()) and progress.has_noted(@checker, changes)
+  claim facts.snapshots == old facts.snapshots and facts.done() == (old facts).done() + 1
+  claim progress.is_at(@checker, facts.truths()) and progress.has_noted(@checker, changes)
+  claim (old changes).list().is_prefix_of(changes.list())
+  claim are_answers(changes.list(), @checker, facts.snapshots[(old facts).done()])
+  claim never allocates
+  claim never frees
+
+  spec var truths = facts.truths()
+  while facts.next() is some((fact, truth)) {
+    invariant facts.snapshots == old facts.snapshots and facts.done() == (old facts).done()
+    invariant truths == facts.truths() and progress.is_at(@checker, truths)
+    invariant progress.noted == old progress.noted
+
+    @set(fact, truth, proof_only(truths), edit progress)
+    spec truths = facts.truths()
+  }
+
+  while progress.stale.pop() is some(at) {
+    invariant progress.is_at(@checker, truths) and progress.has_noted(@checker, changes)
+    invariant (old changes).list().is_prefix_of(changes.list())
+
+    @rerun(at, edit progress, edit changes)
+  }
+
+  proof steps_are_counted(@checker)
+  proof circuits_answer_for_all(@checker, progress.noted, progress.workspace.masks, truths)
+}
+
+// Changes one of `truths` in every pair of masks that has it.
+inline fn Tracker.set(
+  self,
+  fact: Fact,
+  truth: Truth,
+  truths: ProofOnly<List<Truth>>,
+  edit progress: Progress,
+) {
+  proved require fact < truths.size and progress.is_at(@checker, truths)
+  claim progress.is_at(@checker, truths.with_item_at(fact, truth))
+  claim progress.noted == old progress.noted
+
+  uses = @uses_by_fact[fact][..]
+  for done, use in uses {
+    invariant progress.noted == old progress.noted and progress.is_fresh_unless_stale(@checker)
+    invariant every at, masks in progress.workspace.masks {
+      every bit: Bit {
+        masks.truth_at(bit)
+          == if uses[..done].has(Use { circuit: at, bit }) {
+            truth
+          } else {
+            (old progress).workspace.masks[at].truth_at(bit)
+          }
+      }
+    }
+
+    progress.workspace.masks[use.circuit].set(use.bit, truth)
+    progress.stale.add(use.circuit)
+  }
+}
+
+inline fn Tracker.rerun(self, at: Size, edit progress: Progress, edit changes: Changes) {
+  proved require progress.has_noted(@checker, changes)
+  claim progress.has_noted(@checker, changes) and (old changes).list().is_prefix_of(changes.list())
+  claim progress.workspace.masks == old progress.workspace.masks
+    and identical(progress.stale, old progress.stale)
+  claim at < @checker.circuits.size and progress.is_fresh(@checker, at)
+  claim every other in 0..@checker.circuits.size {
+    other == at
+      or @checker.part_of(progress.noted, other) == @checker.part_of(old progress.noted, other)
+  }
+
+  circuit = @checker.circuits[at]
+  (start, end) = (@checker.starts[at], @checker.starts[at + 1])
+  edit now = progress.workspace.levels[start.word..end.word]
+  edit before = progress.noted[start.word..end.word]
+  circuit.check(progress.workspace.masks[at], edit progress.workspace.carries, edit now)
+  circuit.note_changes(before, now, start.step, edit changes)
+  before.copy_from(now)
+
+  proof steps_of_circuit(@checker, at)
+  prove @checker.part_of(progress.noted, at) == progress.workspace.levels[start.word..end.word]
+  prove every other in 0..@checker.circuits.size {
+    other == at
+      or @checker.part_of(progress.noted, other) == @checker.part_of(old progress.noted, other)
+  }
 }
