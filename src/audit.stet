@@ -8,13 +8,23 @@ data Disagreement { count: Int, first_label: Text, plain: Truth, compiled: Truth
 
 pub type Findings { by_step: Map<Size, Disagreement> }
 
+pub spec fn Findings.has(self, step: Size) -> Bool { @by_step.has(step) }
+
 pub fn Findings.new() -> Findings { Findings { by_step: Map() } }
 
-pub fn Findings.is_empty(self) -> Bool { @by_step.is_empty() }
+pub fn Findings.is_empty(self) -> Bool {
+  claim result == not any step: Size { @has(step) }
+
+  prove every step, _ in @by_step { @has(step) }
+  @by_step.is_empty()
+}
 
 // Takes in one snapshot's answers, which have to come after those of the snapshots before it.
 pub fn Findings.compare(edit self, plain: [Truth], compiled: [Truth], label: fn() -> Text) {
   require plain.size == compiled.size
+  claim every step: Size {
+    @has(step) == ((old self).has(step) or (step < plain.size and plain[step] != compiled[step]))
+  }
 
   if plain == compiled { return }
   for step, answer in plain {
@@ -32,6 +42,8 @@ pub fn Findings.compare(edit self, plain: [Truth], compiled: [Truth], label: fn(
 
 // Takes in what was found in a later part of the recording.
 pub fn Findings.add(edit self, later: Findings) {
+  claim every step: Size { @has(step) == ((old self).has(step) or later.has(step)) }
+
   for step, found in later.by_step {
     @by_step.get_or_insert(step, Disagreement { ..found, count: 0 }).count += found.count
   }

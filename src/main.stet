@@ -78,6 +78,12 @@ fn check(book: Runbook, compiled: Checker, recorded: Recording) -> u8 {
 fn write_size(book: Runbook) -> Size { (256 * book.steps.size).clamp(64 << 10, 256 << 10) }
 
 fn bench(book: Runbook, compiled: Checker, recorded: Recording) -> u8 {
+  claim if succeeds {
+    (result == 0) == not any step: Size {
+      trial.ever_disagrees(book.steps, compiled, recorded.segments, step)
+    }
+  }
+
   if book.steps.is_empty() { fail BadInput { message: "there are no steps to time" } }
   if recorded.count() == 0 { fail BadInput { message: "there are no snapshots to time" } }
 

@@ -23,7 +23,7 @@ pub type Segment {
   pub readonly truths: ProofOnly<List<List<Truth>>> = proof_only([]),
   trail: ProofOnly<List<Mark>>,
 }
-  claim @truths.size == @count
+  claim @truths.size == @count and every snapshot in @truths { snapshot.size == @start.size }
   claim is_trail(@trail, @start, @truths) and spells(@changes, @trail, code_size(@start.size))
 
 // The truths of each snapshot in these segments.

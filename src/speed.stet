@@ -3,7 +3,7 @@ import unicode
 import extra/timing
 import ./checker { Checker }
 import ./masks { Masks }
-import ./plain { Tree }
+import ./plain { Tree, level_of }
 import ./segment { Snapshot }
 import ./truth { Truth }
 
@@ -95,6 +95,9 @@ pub fn by_repeating(steps: [Tree], checker: Checker, snapshots: [Snapshot]) -> T
 }
 
 pub fn answer_plainly(steps: [Tree], truths: [Truth], edit answers: [Truth]) {
+  require answers.size == steps.size
+  claim every at, step in steps { answers[at].level() == level_of(step, truths) }
+
   for at, step in steps { answers[at] = step.evaluate(truths) }
 }
 

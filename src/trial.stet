@@ -2,27 +2,57 @@
 import cores
 import ./audit { Findings }
 import ./changes { Changes }
-import ./checker { Checker }
+import ./checker { Checker, steps_are_counted }
 import ./circuit { Levels }
+import ./condition { meaning }
 import ./masks { Masks }
-import ./plain { Tree }
+import ./plain { Tree, level_of }
 import ./recording { Recording }
 import ./runbook { Step }
-import ./segment { Segment }
+import ./segment { ChangeReader, Segment }
 import ./speed { Lap, Times }
 import ./truth { Truth }
 
 pub data Outcome { times: Times, findings: Findings }
 
+// Whether a step's answer, as written, is ever not the one that `checker` gives it.
+pub spec fn ever_disagrees(
+  steps: [Step],
+  checker: Checker,
+  segments: [Segment],
+  step: Int,
+) -> Bool {
+  0 <= step < min(steps.size, checker.conditions().size) and any segment in segments {
+    any snapshot in segment.truths {
+      meaning(steps[step].precondition, snapshot) != meaning(checker.conditions()[step], snapshot)
+    }
+  }
+}
+
 pub fn run(steps: [Step], checker: Checker, recorded: Recording) -> Outcome {
   require not steps.is_empty(), recorded.count() > 0
+  claim every step: Size {
+    result.findings.has(step) == ever_disagrees(steps, checker, recorded.segments, step)
+  }
 
   trees = steps.map(step => Tree.of(step.precondition))
   var laps = List<Lap>(), findings = Findings.new()
-  for (more_laps, found) in cores.map(
-    recorded.segments,
-    segment => run_on(segment, trees, checker),
-  ) {
+  results = cores.map(recorded.segments, segment => run_on(segment, trees, checker))
+  prove every at, segment in recorded.segments {
+    are_found(results[at].1, trees, checker, segment.truths, segment.count)
+  }
+
+  prove every at, tree in trees {
+    every snapshot: List<Truth> {
+      level_of(tree, snapshot) == meaning(steps[at].precondition, snapshot).level()
+    }
+  }
+
+  for at, (more_laps, found) in results {
+    invariant every step: Size {
+      findings.has(step) == any done in 0..at { results[done].1.has(step) }
+    }
+
     laps.extend(more_laps)
     findings.add(found)
   }
@@ -37,44 +67,72 @@ fn lap_size(step_count: Size) -> Size { ((1 << 15) / max(step_count, 1)).clamp(1
 // One snapshot of a lap, with room for all that's worked out from it.
 data Slot { truths: List<Truth>, masks: List<Masks>, plain: List<Truth>, levels: List<Levels> }
 
+// Whether `findings` has just the steps that disagree in the first `count` of these snapshots.
+spec fn are_found(
+  findings: Findings,
+  steps: [Tree],
+  checker: Checker,
+  snapshots: [List<Truth>],
+  count: Int,
+) -> Bool {
+  count <= snapshots.size and every step: Size {
+    findings.has(step)
+      == (step < min(steps.size, checker.conditions().size) and any at in 0..count {
+        level_of(steps[step], snapshots[at])
+          != meaning(checker.conditions()[step], snapshots[at]).level()
+      })
+  }
+}
+
+spec fn Slot.has_plain_answers(self, steps: [Tree]) -> Bool {
+  steps.size == @plain.size
+    and every at, step in steps { @plain[at].level() == level_of(step, @truths) }
+}
+
 fn run_on(segment: Segment, steps: [Tree], checker: Checker) -> (List<Lap>, Findings) {
-  var workspace = checker.workspace(), truths = copy segment.start
-  var compiled = checker.answers(workspace.levels), scratch = Changes.new()
+  claim are_found(result.1, steps, checker, segment.truths, segment.count)
+
+  blank = checker.workspace()
+  var carries = copy blank.carries, levels = copy blank.levels, truths = copy segment.start
+  var compiled = checker.answers(levels), scratch = Changes.new()
   var slots = List.filled(min(lap_size(steps.size), segment.count), Slot {
     truths,
-    masks: workspace.masks,
-    plain: compiled,
-    levels: workspace.levels,
+    masks: blank.masks,
+    plain: List.filled(steps.size, Truth.unknown),
+    levels,
   })
 
+  proof steps_are_counted(checker)
   var changes = segment.change_reader(), laps = List<Lap>(), findings = Findings.new(), done = 0
   while done < segment.count {
+    invariant changes.snapshots == segment.truths
+      and changes.done() == done
+      and truths == changes.truths()
+    invariant 0 <= done <= segment.count
+      and are_found(findings, steps, checker, segment.truths, done)
+    invariant compiled.size == checker.step_count()
+      and every step, answer in compiled { answer == checker.answer_in(levels, step) }
+
     edit lap = slots.first_items(segment.count - done)
-    for edit slot in lap {
+    for at, edit slot in lap {
+      invariant changes.snapshots == segment.truths
+        and changes.done() == done + at
+        and truths == changes.truths()
+      invariant every i in 0..at { lap[i].truths == segment.truths[done + i] }
+
       changes.advance(edit truths)
       slot.truths.copy_from(truths)
     }
 
-    start = FineClock.nanos()
-    for edit slot in lap { speed.answer_plainly(steps, slot.truths, edit slot.plain) }
-    walked = FineClock.nanos()
-    for edit slot in lap { checker.pack(slot.truths, edit slot.masks) }
-    packed = FineClock.nanos()
-    for edit slot in lap {
-      checker.check(slot.masks, edit workspace.carries, edit slot.levels)
-    }
-
-    checked = FineClock.nanos()
-    laps.push(Lap {
-      snapshots: lap.size,
-      plain_ns: walked - start,
-      packing_ns: packed - walked,
-      checking_ns: checked - packed,
-    })
-
+    laps.push(time_lap(edit lap, steps, checker, edit carries))
     for at, slot in lap {
-      checker.update(workspace.levels, slot.levels, edit scratch, edit compiled)
-      workspace.levels.copy_from(slot.levels)
+      invariant are_found(findings, steps, checker, segment.truths, done + at)
+      invariant compiled.size == checker.step_count()
+        and every step, answer in compiled { answer == checker.answer_in(levels, step) }
+
+      checker.update(levels, slot.levels, edit scratch, edit compiled)
+      levels.copy_from(slot.levels)
+      prove levels == slot.levels
       findings.compare(slot.plain, compiled, () => segment.label(done + at))
     }
 
@@ -82,4 +140,27 @@ fn run_on(segment: Segment, steps: [Tree], checker: Checker) -> (List<Lap>, Find
   }
 
   (laps, findings)
+}
+
+// Answers each slot's snapshot both ways.
+fn time_lap(edit lap: [Slot], steps: [Tree], checker: Checker, edit carries: [Levels]) -> Lap {
+  claim every at, slot in lap {
+    slot.truths == (old lap)[at].truths
+      and slot.has_plain_answers(steps)
+      and checker.has_answers(slot.levels, slot.truths)
+  }
+
+  start = FineClock.nanos()
+  for edit slot in lap { speed.answer_plainly(steps, slot.truths, edit slot.plain) }
+  walked = FineClock.nanos()
+  for edit slot in lap { checker.pack(slot.truths, edit slot.masks) }
+  packed = FineClock.nanos()
+  for edit slot in lap { checker.check(slot.masks, edit carries, edit slot.levels) }
+  checked = FineClock.nanos()
+  Lap {
+    snapshots: lap.size,
+    plain_ns: walked - start,
+    packing_ns: packed - walked,
+    checking_ns: checked - packed,
+  }
 }
