@@ -38,12 +38,16 @@ pub fn Printer.new(steps: [Step], write_size: Size) -> Printer {
 }
 
 pub fn Printer.print<E>(edit self, segment: Segment, history: History, write: fn([u8]) fails E) {
+  require history.ends.size == segment.count
+
   for offset in @answer_offsets { @lines.store_le64(offset, padded_answers[Int(Truth.yes)]) }
 
   // `printed` has the lines that are in the buffer. The first `fresh` are yet to be written out.
   var printed = List<Printed>(), fresh = 0, size = 0
-  var changes_in_lines = 0, labels = segment.label_reader()
-  for end in history.ends {
+  var changes_in_lines = 0, labels = segment.labels.reader()
+  for at, end in history.ends {
+    invariant labels.labels.all == segment.labels.all and labels.done == at
+
     labels.next()
     label = labels.label[..]
     block_size = label.size + 1 + @lines.size

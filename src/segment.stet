@@ -1,6 +1,6 @@
 // A run of snapshots, each kept as what changed since the one before. A recording is cut into
 // segments that stand alone, so that each can go to a core of its own.
-import leb128
+import ./labels { Labels }
 import ./truth { Fact, Truth }
 
 part proofs/codes
@@ -11,19 +11,17 @@ pub type Segment {
   // The truths that the first snapshot's changes apply to.
   pub readonly start: List<Truth>,
   pub readonly count: Size = 0,
+  pub readonly labels: Labels = Labels.new(),
 
   // For each snapshot, a code for each fact that changed and then `end_of_snapshot`.
   changes: List<u8> = [],
-
-  // For each snapshot, how many bytes to drop from the end of the last label, how many to add, and
-  // those bytes. The two counts share one byte if they're small, and otherwise follow `long_edit`.
-  labels: List<u8> = [],
 
   // Each snapshot's truths, as they were when it was written.
   pub readonly truths: ProofOnly<List<List<Truth>>> = proof_only([]),
   trail: ProofOnly<List<Mark>>,
 }
-  claim @truths.size == @count and every snapshot in @truths { snapshot.size == @start.size }
+  claim @truths.size == @count and @labels.all.size == @count
+  claim every snapshot in @truths { snapshot.size == @start.size }
   claim is_trail(@trail, @start, @truths) and spells(@changes, @trail, code_size(@start.size))
 
 // The truths of each snapshot in these segments.
@@ -31,10 +29,12 @@ pub spec fn truths_in(segments: [Segment]) -> [List<Truth>] {
   segments.flat_map(segment => segment.truths)
 }
 
+pub spec fn labels_in(segments: [Segment]) -> [List<u8>] {
+  segments.flat_map(segment => segment.labels.all)
+}
+
 // A change's code is four times its fact, plus 1, 2 or 3 for its truth.
 const end_of_snapshot = 0
-
-const long_edit: u8 = 0xff
 
 // Codes take as few bytes as the number of facts allows, and all the same, so that reading one
 // takes no branch.
@@ -57,14 +57,17 @@ pub type Writer {
   claim @code_size == code_size(@truths.size) and @open.start.size == @truths.size
   claim @open.trail[@open.trail.size - 1].at == @open.changes.size
   claim @open.trail[@open.trail.size - 1].truths == @truths
+  claim @label == @open.labels.last_of(@open.count)
 
 // The truths of each snapshot that has been ended.
 pub spec fn Writer.written(self) -> [List<Truth>] { truths_in(@closed) + @open.truths }
 
+pub spec fn Writer.written_labels(self) -> [List<u8>] { labels_in(@closed) + @open.labels.all }
+
 // Each segment gets up to `capacity` snapshots. A fact is unknown until it's set.
 pub fn Writer.new(fact_count: Size, capacity: Size) -> Writer {
-  claim result.written().size == 0 and result.truths.size == fact_count
-  claim every truth in result.truths { truth == :unknown }
+  claim result.written().size == 0 and result.written_labels().size == 0
+  claim result.truths.size == fact_count and every truth in result.truths { truth == :unknown }
 
   truths = List.filled(fact_count, Truth.unknown)
   open = Segment { start: truths, trail: proof_only(new_trail(truths)) }
@@ -74,7 +77,7 @@ pub fn Writer.new(fact_count: Size, capacity: Size) -> Writer {
 // Gives a fact its truth in the snapshot that's being written, and in later ones.
 pub inline fn Writer.set(edit self, fact: Fact, truth: Truth) {
   claim fact < @truths.size and @truths == (old @truths).with_item_at(fact, truth)
-  claim @written() == (old self).written()
+  claim @written() == (old self).written() and @written_labels() == (old self).written_labels()
 
   if @truths[fact] == truth { return }
   @truths[fact] = truth
@@ -96,23 +99,10 @@ inline fn put_code(edit codes: List<u8>, code: Int, code_size: CodeSize) {
 
 pub inline fn Writer.end_snapshot(edit self, label: [u8]) {
   claim @written() == (old self).written() + [@truths] and @truths == old @truths
+  claim @written_labels() == (old self).written_labels() + [label]
 
   put_code(edit @open.changes, end_of_snapshot, @code_size)
-
-  kept = label.common_prefix(@label).size
-  (dropped, added) = (@label.size - kept, label.size - kept)
-  if dropped < 15 and added < 16 {
-    @open.labels.push(u8(16 * dropped + added))
-  } else {
-    @open.labels.push(long_edit)
-    leb128.put(edit @open.labels, u64(dropped))
-    leb128.put(edit @open.labels, u64(added))
-  }
-
-  @open.labels.extend(label[kept..])
-  @label.truncate(kept)
-  @label.extend(label[kept..])
-
+  @open.labels.add(label, edit @label)
   @open.count += 1
   @open.truths = proof_only(@open.truths + [@truths])
   @open.trail = proof_only(
@@ -125,13 +115,14 @@ pub inline fn Writer.end_snapshot(edit self, label: [u8]) {
 // The closed segment gets lists of just the right size, and the next one reuses the roomy ones.
 fn Writer.close_segment(edit self) {
   claim @written() == (old self).written() and @truths == old @truths and @open.count == 0
+  claim @written_labels() == (old self).written_labels()
 
   @open.changes.put_le64(0)  // A code is read as eight bytes, so the last needs room after it.
   @closed.push(Segment {
     start: replace(edit @open.start, @truths),
     count: replace(edit @open.count, 0),
     changes: copy @open.changes[..],
-    labels: copy @open.labels[..],
+    labels: @open.labels.take_all(),
     truths: @open.truths,
     trail: @open.trail,
   })
@@ -139,13 +130,13 @@ fn Writer.close_segment(edit self) {
   @open.truths = proof_only([])
   @open.trail = proof_only(new_trail(@truths))
   @open.changes.clear()
-  @open.labels.clear()
   @label.clear()
 }
 
 // Facts that were set since the last `end_snapshot` are left out.
 pub fn Writer.finish(take self) -> List<Segment> {
   claim truths_in(result) == (old self).written()
+  claim labels_in(result) == (old self).written_labels()
 
   if @open.count > 0 { @close_segment() }
   take @closed
@@ -223,33 +214,17 @@ pub inline fn ChangeReader.advance(edit self, edit truths: [Truth]) {
   }
 }
 
-pub type LabelReader { edits: [u8], at: Int = 0, pub readonly label: List<u8> = [] }
-
-pub fn Segment.label_reader(self) -> LabelReader { LabelReader { edits: @labels } }
-
-// Moves `label` on to the next snapshot's.
-pub inline fn LabelReader.next(edit self) {
-  counts = @edits[@at]
-  @at += 1
-  var dropped = Int(counts) / 16, added = Int(counts) % 16
-  if counts == long_edit {
-    dropped = @long_count()
-    added = @long_count()
-  }
-
-  @label.truncate(@label.size - dropped)
-  @label.extend(@edits[@at..@at + added])
-  @at += added
-}
-
-fn LabelReader.long_count(edit self) -> Int {
-  Int(leb128.read(@edits, edit @at) else panic("a Writer wrote this"))
-}
-
 // The label of the snapshot at `position`, which takes reading all the earlier ones.
 pub fn Segment.label(self, position: Size) -> Text {
-  var labels = @label_reader()
-  for _ in 0..=position { labels.next() }
+  require position < @count
+
+  var labels = @labels.reader()
+  while labels.done <= position {
+    invariant labels.labels.all == @labels.all
+
+    labels.next()
+  }
+
   labels.label.utf8_lossy()
 }
 
@@ -257,10 +232,11 @@ pub fn Segment.label(self, position: Size) -> Text {
 pub fn Segment.snapshots(self) -> List<Snapshot> {
   claim result.size == @count and every at, snapshot in result { snapshot.truths == @truths[at] }
 
-  var changes = @change_reader(), labels = @label_reader(), truths = copy @start
+  var changes = @change_reader(), labels = @labels.reader(), truths = copy @start
   var snapshots = List<Snapshot>()
   for done in 0..@count {
     invariant changes.snapshots == @truths and changes.done() == done and truths == changes.truths()
+    invariant labels.labels.all == @labels.all and labels.done == done
     invariant snapshots.size == done
       and every at, snapshot in snapshots { snapshot.truths == @truths[at] }
 

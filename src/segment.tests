@@ -48,7 +48,7 @@ test "a snapshot that's much like the last takes a few bytes" {
   })
 
   segment = written(snapshots, 60, 10)[0]
-  expect segment.changes.size + segment.labels.size < 60
+  expect segment.changes.size + segment.labels.edits.size < 60
 }
 
 test "a snapshot that wasn't ended is left out" {
