@@ -61,13 +61,11 @@ fn run(command: Command) -> u8 {
 fn check(book: Runbook, compiled: Checker, recorded: Recording) -> u8 {
   tracker = Tracker.new(compiled, book.fact_names.size)
   _ = cores.fold(
-    List.filled_by(recorded.segments.size, at => at),
+    recorded.segments,
     :in_order,
     Printer.new(book.steps, write_size(book)),
-    at => (at, tracker.history(recorded.segments[at])),
-    (edit printer, take found) => io.with_stdout(
-      add => printer.print(recorded.segments[found.0], found.1, add)
-    ),
+    segment => tracker.history(segment),
+    (edit printer, take history) => io.with_stdout(add => printer.print(history, add)),
   )
 
   0

@@ -35,7 +35,7 @@ fn writes_for(
   tracker = Tracker.new(checker, fact_count)
   var printer = Printer.new(steps, write_size), writes = List<Text>()
   for segment in writer.finish() {
-    printer.print(segment, tracker.history(segment), bytes => writes.push(bytes.utf8_lossy()))
+    printer.print(tracker.history(segment), bytes => writes.push(bytes.utf8_lossy()))
   }
 
   writes

@@ -6,6 +6,7 @@ import ./checker {
 }
 import ./circuit { Levels }
 import ./condition { meaning }
+import ./labels { Labels }
 import ./masks { Bit }
 import ./segment { ChangeReader, Segment }
 import ./truth { Fact, Truth }
@@ -15,12 +16,18 @@ part proofs/tracking
 
 // How the answers change from each snapshot to the next. Those of snapshot i end at `ends[i]`, and
 // before the first, every answer is true.
-pub data History { changes: Changes, ends: List<u32> }
+pub type History {
+  pub readonly labels: Labels,
+  pub readonly changes: Changes,
+  pub readonly ends: List<u32>,
+}
+  claim @labels.all.size == @ends.size
 
-pub spec fn History.answer(self, snapshot: Int, step: Int) -> Truth {
+// All the changes up to this snapshot, and its own.
+pub spec fn History.changes_to(self, snapshot: Int) -> [Change] {
   require 0 <= snapshot < @ends.size
 
-  last_answer(@changes.list()[..min(@ends[snapshot], @changes.count)], step) else :yes
+  @changes.list()[..min(@ends[snapshot], @changes.count)]
 }
 
 // One of the bits that stand for a fact.
@@ -55,10 +62,12 @@ pub fn Tracker.new(checker: read Checker, fact_count: Size) -> Tracker {
 }
 
 pub simd fn Tracker.history(self, segment: Segment) -> History {
+  claim result.labels.all == segment.labels.all
+
   // No answer is ever left stale.
   claim result.ends.size == segment.count and every at, snapshot in segment.truths {
     every step, condition in @checker.conditions() {
-      result.answer(at, step) == meaning(condition, snapshot)
+      (last_answer(result.changes_to(at), step) else :yes) == meaning(condition, snapshot)
     }
   }
 
@@ -87,7 +96,7 @@ pub simd fn Tracker.history(self, segment: Segment) -> History {
     ends.push(u32(changes.count))
   }
 
-  History { changes, ends }
+  History { labels: segment.labels, changes, ends }
 }
 
 // Checks the next snapshot, and adds each answer that's changed. There has to be room for them.

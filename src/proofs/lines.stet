@@ -1,0 +1,93 @@
+// Why correcting lines in place gives what writing them afresh would.
+part of printer
+
+spec fn size_of_lines(names: [Text], count: Int) -> Int {
+  decreases count
+  claim result >= 0
+
+  if 0 < count <= names.size {
+    size_of_lines(names, count - 1) + 12 + names[count - 1].size
+  } else {
+    0
+  }
+}
+
+// The lines after the first `count` changes.
+spec fn Form.filled(self, changes: [Change], count: Int) -> [u8] {
+  lines_for(@names, changes[..count.clamp(0, changes.size)], @names.size)
+}
+
+spec fn Form.shows(self, buffer: [u8], printed: Printed, changes: [Change]) -> Bool {
+  printed.start + @lines.size <= buffer.size
+    and buffer[printed.start..printed.start + @lines.size] == @filled(changes, printed.change_count)
+}
+
+// Whether the buffer has the `fresh` lines in its first `size` bytes, and still has the older ones
+// that begin after those.
+spec fn Form.are_intact(
+  self,
+  printed: [Printed],
+  fresh: Int,
+  buffer: [u8],
+  size: Int,
+  changes: [Change],
+) -> Bool {
+  0 <= fresh <= printed.size and every at, lines in printed {
+    if at < fresh {
+      lines.start + @lines.size <= size and @shows(buffer, lines, changes)
+    } else {
+      lines.start < size or @shows(buffer, lines, changes)
+    }
+  }
+}
+
+proof fn one_answer_changes(names: [Text], changes: [Change], change: Change, count: Int) {
+  require 0 <= count <= names.size
+  decreases count
+
+  spec before = lines_for(names, changes, count)
+  spec after = lines_for(names, changes + [change], count)
+  spec offset = size_of_lines(names, change.step) + 2
+  claim if change.step < count {
+    offset + 8 <= before.size
+      and after == before[..offset] + padded(change.answer) + before[offset + 8..]
+  } else {
+    after == before
+  }
+
+  prove (changes + [change])[..changes.size] == changes
+  if count > 0 { one_answer_changes(names, changes, change, count - 1) }
+}
+
+// Writing a label and the lines of `now` from `size` on doesn't touch any lines that are relied on.
+proof fn block_leaves_others_intact(
+  form: Form,
+  changes: [Change],
+  printed: [Printed],
+  with_now: [Printed],
+  fresh: Int,
+  before: [u8],
+  after: [u8],
+  size: Int,
+  now: Printed,
+) {
+  spec end = now.start + form.lines.size
+
+  require form.are_intact(printed, fresh, before, size, changes), form.shows(after, now, changes)
+  require 0 <= size <= now.start, size <= before.size <= after.size
+  require every at in 0..before.size { size <= at < end or after[at] == before[at] }
+  require with_now
+    == if fresh < printed.size { printed.with_item_at(fresh, now) } else { printed + [now] }
+
+  claim form.are_intact(with_now, fresh + 1, after, end, changes)
+
+  prove every lines in printed {
+    if form.shows(before, lines, changes)
+        and (lines.start + form.lines.size <= size or lines.start >= end) {
+      form.shows(after, lines, changes)
+    }
+  } by {
+    prove after[lines.start..lines.start + form.lines.size]
+      == before[lines.start..lines.start + form.lines.size]
+  }
+}
