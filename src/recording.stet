@@ -4,7 +4,7 @@
 //     09:14,false,unknown
 import csv
 import printf { replace_control_chars }
-import ./segment { Segment, Snapshot, Writer }
+import ./segment { Segment, Snapshot, Writer, truths_in }
 import ./truth { Fact, Truth }
 
 // `missing_facts` names the facts that have no column, and so are unknown in every snapshot.
@@ -17,41 +17,90 @@ pub fn Recording.snapshots(self) -> List<Snapshot> {
   @segments.flat_map(segment => segment.snapshots())
 }
 
+pub spec fn Recording.leaves_missing_unknown(self, fact_names: Set<Text>) -> Bool {
+  every snapshot in truths_in(@segments) {
+    snapshot.size == fact_names.size and every fact, truth in snapshot {
+      if @missing_facts.has(fact_names.key_at(fact)) { truth == :unknown }
+    }
+  }
+}
+
 pub data InvalidRow { line: Int, message: Text }
 
 // Each snapshot has a truth for each of `fact_names`, in that order. Other columns are ignored.
 // A segment gets up to `capacity` snapshots.
 pub fn parse(text: Str, fact_names: Set<Text>, capacity: Size) -> Recording {
+  claim if succeeds { result.leaves_missing_unknown(fact_names) }
+
   read_rows(text, fact_names, capacity) catch csv.ParseError(e) {
     fail InvalidRow { line: e.line, message: "{e.kind.message()}" }
   }
 }
 
 fn read_rows(text: Str, fact_names: Set<Text>, capacity: Size) -> Recording {
+  claim if succeeds { result.leaves_missing_unknown(fact_names) }
+
   var reader = reader_after_header(text)
-  columns = fact_columns(reader.names, fact_names)
+  header = Header.for_columns(reader.names, fact_names)
 
   var writer = Writer.new(fact_names.size, capacity)
   while reader.next() {
-    for fact, column in columns {
-      cell = reader.row[column].trim()
-      truth = parse_cell(cell) else fail InvalidRow {
-        line: reader.line,
-        message: "{reader.names[column]} is \"{cell}\", but must be true, false, unknown or empty",
-      }
+    invariant header.leaves_rest_unknown(writer)
 
-      writer.set(fact, truth)
-    }
-
-    writer.end_snapshot(replace_control_chars(reader.row[0].trim()))
+    take_row(reader, header, edit writer)
   }
 
   var missing_facts = List<Text>()
   for fact in 0..fact_names.size {
-    if not columns.has(fact) { missing_facts.push(fact_names.key_at(fact)) }
+    invariant every other in 0..fact_names.size {
+      missing_facts.has(fact_names.key_at(other)) == (other < fact and not header.has_column(other))
+    }
+
+    prove every other in 0..fact_names.size {
+      other == fact or fact_names.key_at(other) != fact_names.key_at(fact)
+    } by {
+      prove fact_names.position(fact_names.key_at(other)) == other
+      prove fact_names.position(fact_names.key_at(fact)) == fact
+    }
+
+    if header.columns[fact] is none { missing_facts.push(fact_names.key_at(fact)) }
   }
 
   Recording { segments: writer.finish(), missing_facts }
+}
+
+// Writes the row that `reader` is at. Each fact gets the truth in its own column's cell.
+fn take_row(reader: csv.Reader, header: Header, edit writer: Writer) {
+  proved require header.leaves_rest_unknown(writer)
+  claim header.leaves_rest_unknown(writer)
+  claim if succeeds {
+    writer.written() == (old writer).written() + [writer.truths]
+      and every column, held in header.facts_by_column {
+        if held is some(fact) {
+          column < reader.row.size and spelled(reader.row[column].trim()) == writer.truths[fact]
+        }
+      }
+  }
+
+  for column, held in header.facts_by_column {
+    invariant header.leaves_rest_unknown(writer) and writer.written() == (old writer).written()
+    invariant every done in 0..column {
+      if header.facts_by_column[done] is some(fact) {
+        done < reader.row.size and spelled(reader.row[done].trim()) == writer.truths[fact]
+      }
+    }
+
+    fact = held else continue
+    cell = reader.row[column].trim()
+    truth = parse_cell(cell) else fail InvalidRow {
+      line: reader.line,
+      message: "{reader.names[column]} is \"{cell}\", but must be true, false, unknown or empty",
+    }
+
+    writer.set(fact, truth)
+  }
+
+  writer.end_snapshot(replace_control_chars(reader.row[0].trim()))
 }
 
 fn reader_after_header(text: Str) -> csv.Reader {
@@ -60,32 +109,87 @@ fn reader_after_header(text: Str) -> csv.Reader {
   reader
 }
 
-// The fact that each column holds, if it's one of the runbook's.
-pub data Header { fact_count: Size, facts_by_column: List<Fact?> }
+// The fact that each column holds, if it's one of the runbook's, and the column of each fact.
+pub type Header { pub readonly facts_by_column: List<Fact?>, pub readonly columns: List<Size?> }
+  claim every column, held in @facts_by_column {
+    if held is some(fact) { fact < @columns.size and @columns[fact] == column }
+  }
+
+pub spec fn Header.has_column(self, fact: Int) -> Bool {
+  0 <= fact < @columns.size and @columns[fact] is not none
+}
+
+pub spec fn Header.leaves_unknown(self, snapshot: [Truth]) -> Bool {
+  snapshot.size == @columns.size
+    and every fact, truth in snapshot { @has_column(fact) or truth == :unknown }
+}
+
+// Whether the facts with no column are unknown in all that's been written, and still are.
+pub spec fn Header.leaves_rest_unknown(self, writer: Writer) -> Bool {
+  @leaves_unknown(writer.truths)
+    and every snapshot in writer.written() { @leaves_unknown(snapshot) }
+}
 
 // Returns none unless this line is a valid header, and all of it.
 pub fn Header.of(line: [u8], fact_names: Set<Text>) -> Header? {
   text = try line.utf8()
   reader = reader_after_header(text) catch csv.ParseError(_) { return none }
   if reader.names.is_empty() { return none }
-
-  var facts_by_column = List<Fact?>.filled(reader.names.size, none)
-  for fact, column in fact_columns(reader.names, fact_names) { facts_by_column[column] = fact }
-  Header { fact_count: fact_names.size, facts_by_column }
+  Header.for_columns(reader.names, fact_names)
 }
 
-fn fact_columns(header: [Text], fact_names: Set<Text>) -> Map<Fact, Size> {
-  var columns = Map<Fact, Size>()
-  for column in 1..header.size {
-    if fact_names.position(header[column]) is some(fact) { columns[fact] = column }
+fn Header.for_columns(names: [Text], fact_names: Set<Text>) -> Header {
+  claim result.facts_by_column.size == names.size and result.columns.size == fact_names.size
+
+  // A fact's column has its name, and isn't the labels'. It only has none if there's no such
+  // column.
+  claim every fact, found in result.columns {
+    if found is some(column) {
+      0 < column < names.size
+        and names[column] == fact_names.key_at(fact)
+        and result.facts_by_column[column] == fact
+    } else {
+      every column in 1..names.size { names[column] != fact_names.key_at(fact) }
+    }
   }
 
-  columns
+  var facts_by_column = List<Fact?>.filled(names.size, none)
+  var columns = List<Size?>.filled(fact_names.size, none)
+  for column in 1..names.size {
+    invariant every at, held in facts_by_column {
+      if held is some(fact) { fact < columns.size and columns[fact] == at }
+    }
+
+    invariant every fact, found in columns {
+      if found is some(at) {
+        0 < at < min(column, names.size)
+          and names[at] == fact_names.key_at(fact)
+          and facts_by_column[at] == fact
+      } else {
+        every at in 1..min(column, names.size) { names[at] != fact_names.key_at(fact) }
+      }
+    }
+
+    if fact_names.position(names[column]) is some(fact) and columns[fact] is none {
+      facts_by_column[column] = fact
+      columns[fact] = column
+    }
+  }
+
+  Header { facts_by_column, columns }
+}
+
+// The truth that a cell's text stands for.
+pub spec fn spelled(text: [u8]) -> Truth? {
+  if text == "true".bytes { return :yes }
+  if text == "false".bytes { return :no }
+  if text == "unknown".bytes or text.size == 0 { :unknown } else { none }
 }
 
 pub fn parse_cell(cell: Str) -> Truth? {
   claim (result == :yes) == (cell == "true")
   claim (result == :no) == (cell == "false")
+  claim result == spelled(cell)
 
   match cell {
     "true" => :yes

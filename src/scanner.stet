@@ -34,7 +34,7 @@ pub fn scan<E>(
 ) -> Scanned {
   require buffer_size > 0
 
-  var scanner = Scanner { header, writer: Writer.new(header.fact_count, capacity) }
+  var scanner = Scanner { header, writer: Writer.new(header.columns.size, capacity) }
   var buffer = List.filled(buffer_size + margin, u8(0)), at = 0, filled = 0, dropped = 0
   loop {
     count = read(edit buffer[filled..buffer.size - margin])
