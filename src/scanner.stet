@@ -5,9 +5,11 @@
 // goes to recording.parse, which knows all of CSV and words the errors.
 import masks as bit_masks { bitmask_x32, bitmask_x64, first_set_bit }
 import printf { replace_control_chars }
-import ./recording { Header, parse_cell }
+import ./recording { Header, parse_cell, spelled }
 import ./segment { Segment, Writer }
 import ./truth { Fact, Truth }
+
+part proofs/cells
 
 // The segments, and how many bytes and lines they came from. `unread` was read but not taken.
 pub data Scanned { segments: List<Segment>, size: Size, line_count: Size, unread: List<u8> }
@@ -24,6 +26,7 @@ type Scanner {
   // if a later cell had a comma in it, since columns are found by counting commas.
   last_row: Size? = none,
 }
+  claim @header.leaves_rest_unknown(@writer)
 
 // `read` fills the start of its argument and returns how many bytes it gave, or 0 at the end.
 pub fn scan<E>(
@@ -174,21 +177,24 @@ const spellings: List<Spelling> = List.filled_by(256, first => spelling(match u8
 
 // Returns where the cell ends.
 inline fn Scanner.take_cell(edit self, text: [u8], start: Size, fact: Fact?) -> Size? {
+  proved require if fact is some(named) { @header.has_column(named) }
+  claim @has_taken_cell(old self, text, start, fact, result)
+
   bytes = text.load_le64(start)
   usual = spellings[u8.wrap(bytes)]
   if bytes & usual.mask != usual.bytes { return @take_unusual_cell(text, start, fact) }
+  proof usual_cell_is_spelled(text, start, usual)
   if fact is some(named) { @writer.set(named, usual.truth) }
   start + usual.size
 }
 
 fn Scanner.take_unusual_cell(edit self, text: [u8], start: Size, fact: Fact?) -> Size? {
-  cell = try cell_at(text, start)
-  if fact is some(named) {
-    @writer.set(named, try parse_cell(cell.text.trim()))
-  } else if cell.text.has(',') {
-    @last_row = none
-  }
+  proved require if fact is some(named) { @header.has_column(named) }
+  claim @has_taken_cell(old self, text, start, fact, result)
 
+  cell = try cell_at(text, start)
+  if fact is some(named) { @writer.set(named, try parse_cell(cell.text.trim())) }
+  if cell.text.has(',') { @last_row = none }
   cell.end
 }
 
@@ -201,6 +207,12 @@ const ends_quoted = ascii_set("\"\n")
 // Returns none if the cell isn't UTF-8, or goes on to another line. It's for the caller to see that
 // a comma or a line ending comes next.
 fn cell_at(text: [u8], start: Size) -> Cell? {
+  claim if result is some(cell) {
+    start <= cell.end <= text.size
+      and is_cell(text[start..cell.end])
+      and cell.text.bytes == inside(text[start..cell.end])
+  }
+
   if text[start] != '"' {
     end = start + text[start..].find_in_or_end(ends_unquoted)
     return Cell { text: try text[start..end].utf8(), end }
@@ -208,7 +220,11 @@ fn cell_at(text: [u8], start: Size) -> Cell? {
 
   var at = start + 1
   loop {
+    invariant start < at <= text.size and is_escaped(text[start + 1..at])
+
+    spec run_start = at
     at += text[at..].find_in_or_end(ends_quoted)
+    prove every end in run_start..at + 1 { is_escaped(text[start + 1..end]) }
     if text[at] != '"' { return none }
     if text[at + 1] != '"' {
       return Cell { text: try text[start + 1..at].utf8(), end: at + 1 }
