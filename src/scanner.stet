@@ -6,10 +6,10 @@
 import masks as bit_masks { bitmask_x32, bitmask_x64, first_set_bit }
 import printf { replace_control_chars }
 import ./recording { Header, parse_cell, spelled }
-import ./segment { Segment, Writer }
+import ./segment { Segment, Writer, truths_in }
 import ./truth { Fact, Truth }
 
-part proofs/cells
+part proofs/cells, proofs/comparing, proofs/rows
 
 // The segments, and how many bytes and lines they came from. `unread` was read but not taken.
 pub data Scanned { segments: List<Segment>, size: Size, line_count: Size, unread: List<u8> }
@@ -25,6 +25,7 @@ type Scanner {
   // Where the last row's label ends in the buffer, if a row can be compared with that one. It can't
   // if a later cell had a comma in it, since columns are found by counting commas.
   last_row: Size? = none,
+  row: ProofOnly<Row> = proof_only(Row { ends: [] }),
 }
   claim @header.leaves_rest_unknown(@writer)
 
@@ -36,12 +37,21 @@ pub fn scan<E>(
   read: fn(edit [u8]) -> Int fails E,
 ) -> Scanned {
   require buffer_size > 0
+  claim if succeeds {
+    every snapshot in truths_in(result.segments) { header.leaves_unknown(snapshot) }
+  }
 
   var scanner = Scanner { header, writer: Writer.new(header.columns.size, capacity) }
   var buffer = List.filled(buffer_size + margin, u8(0)), at = 0, filled = 0, dropped = 0
   loop {
+    invariant identical(scanner.header, header)
+      and 0 <= at <= filled
+      and scanner.can_compare_before(buffer, at)
+
+    spec before_read = buffer
     count = read(edit buffer[filled..buffer.size - margin])
     if count == 0 { break }
+    proof last_row_moves(scanner, before_read, buffer, at, 0)
 
     if buffer[filled..filled + count].find_last('\n') is some(offset) {
       lines_end = filled + offset + 1
@@ -50,14 +60,20 @@ pub fn scan<E>(
       if at < lines_end { break }
 
       kept_from = scanner.last_row else at
+      spec before_move = buffer
       buffer.copy_items(kept_from, 0, filled - kept_from)
+      proof last_row_moves(scanner, before_move, buffer, at, kept_from)
+      scanner.row = proof_only(scanner.row.moved_back(kept_from))
       scanner.last_row = scanner.last_row.map(_ => 0)
       (at, filled, dropped) = (at - kept_from, filled - kept_from, dropped + kept_from)
     } else {
       filled += count
     }
 
+    prove scanner.can_compare_before(buffer, at)
+    spec before_growing = buffer
     buffer.grow_to(2 * filled + margin, 0)
+    proof last_row_moves(scanner, before_growing, buffer, at, 0)
   }
 
   Scanned {
@@ -70,8 +86,17 @@ pub fn scan<E>(
 
 // Takes as many of the lines from `start` to `end` as it can, and returns where it stopped.
 simd fn Scanner.take_lines(edit self, text: [u8], start: Size, end: Size) -> Size {
+  proved require 0 < end <= text.size and text[end - 1] == '\n' and start <= end
+  proved require @can_compare_before(text, start)
+  claim identical(@header, old @header) and start <= result <= end
+  claim if result == end { @can_compare_before(text, end) }
+
   var at = start
   while at < end {
+    invariant identical(@header, old @header)
+      and start <= at <= end
+      and @can_compare_before(text, at)
+
     at = after_line_ending(text, at) else @take_row(text, at) else break
     @line_count += 1
   }
@@ -86,16 +111,34 @@ inline fn after_line_ending(text: [u8], at: Size) -> Size? {
 
 // Returns where the next line starts.
 inline fn Scanner.take_row(edit self, text: [u8], start: Size) -> Size? {
+  proved require @can_compare(text)
+  claim identical(@header, old @header)
+
+  // A row that's taken becomes one snapshot, in which each fact has its own column's cell.
+  claim if result is some(end) {
+    @writer.written() == (old self).writer.written() + [@writer.truths]
+      and @has_read(text, end)
+      and start <= @row.ends[0] <= text.size
+      and is_cell(text[start..@row.ends[0]])
+      and @can_compare_before(text, end)
+      and start < end
+      and every at in start..end - 1 { text.get(at) != '\n' }
+  } else {
+    @writer.written() == (old self).writer.written()
+  }
+
   label_end =
     find_byte(text, start, byte => (byte -% ' ' > '~' - ' ') | (byte == ',') | (byte == '"'))
   if text[label_end] == ',' and text[start] != ' ' and text[max(label_end - 1, start)] != ' ' {
     end = try @take_cells(text, label_end)
+    proof row_is_one_line(text, @header.facts_by_column, @row, @writer.truths)
     @writer.end_snapshot(text[start..label_end])
     return end
   }
 
   cell = try cell_at(text, start)
   end = try @take_cells(text, cell.end)
+  proof row_is_one_line(text, @header.facts_by_column, @row, @writer.truths)
   @writer.end_snapshot(label_in(cell))
   end
 }
@@ -106,27 +149,63 @@ fn label_in(cell: Cell) -> Text {
 
 // Takes the cells after the label, and returns where the next line starts.
 inline fn Scanner.take_cells(edit self, text: [u8], label_end: Size) -> Size? {
+  proved require @can_compare(text)
+  claim identical(@header, old @header) and @writer.written() == (old self).writer.written()
+  claim if result is some(end) {
+    @has_read(text, end) and @row.ends[0] == label_end and @can_compare(text)
+  }
+
   facts = @header.facts_by_column[..]
   last_row = replace(edit @last_row, label_end)
+  spec (last, last_truths) = (@row, @writer.truths)
+  spec var row = Row { ends: [Int(label_end)] }
 
   // `at` is the end of the cell in `column`, and `earlier` is the end of that cell in the last row.
   var column = 0, at = label_end, earlier = last_row else 0
   while text[at] == ',' and column + 1 < facts.size {
+    invariant identical(@header, old @header) and @writer.written() == (old self).writer.written()
+    invariant 0 <= column
+      and row.ends.size == column + 1
+      and row.ends[0] == label_end
+      and row.ends[column] == at
+    invariant row.has_cells(text, facts, @writer.truths)
+    invariant @last_row is none or (@last_row == label_end and row.is_plain(text))
+    invariant are_same_from(column + 1, facts, @writer.truths, last_truths)
+    invariant if last_row is not none and column + 1 < facts.size { earlier == last.ends[column] }
+
     var passed = Passed { columns: 1, size: 1 }
     if last_row is not none {
+      prove last.has_cell(text, column + 1, facts, last_truths)
       match compare(text, at, earlier) {
-        :same(size) => return at + size
-        :different(same_cells) => passed = same_cells
+        :same(size) => {
+          proof rest_is_the_same(text, facts, row, @writer.truths, last, last_truths, size)
+          @row = proof_only(row.copying(last, facts.size))
+          return at + size
+        }
+        :different(same_cells) => {
+          proof cells_are_the_same(text, facts, row, @writer.truths, last, last_truths, same_cells)
+          spec row = row.copying(last, column + same_cells.columns)
+          passed = same_cells
+        }
       }
     }
 
     column += passed.columns
+    prove row.ends.size == column
+      and row.ends[column - 1] == at + passed.size - 1
+      and text[at + passed.size - 1] == ','
+    spec truths_before = @writer.truths
     at = try @take_cell(text, at + passed.size, facts[column])
+    proof one_more_cell(text, @header, row, truths_before, @writer.truths, at)
+    spec row = Row { ends: row.ends + [Int(at)] }
     if last_row is not none and column + 1 < facts.size {
+      prove last.has_cell(text, column, facts, last_truths)
+        and last.has_cell(text, column + 1, facts, last_truths)
       earlier = find_byte(text, earlier + passed.size, byte => byte == ',')
     }
   }
 
+  @row = proof_only(row)
   if column + 1 == facts.size { after_line_ending(text, at) } else { none }
 }
 
@@ -138,14 +217,42 @@ type Comparison = same(Size) | different(Passed)
 
 // Compares the line from the comma at `at` with an earlier line from the comma at `earlier`.
 inline fn compare(text: [u8], at: Size, earlier: Size) -> Comparison {
+  proved require at < text.size and earlier < text.size and text[at] == ',' and text[earlier] == ','
+  claim match result {
+    :same(size) => are_alike(text, at, earlier, size - 1)
+      and at + size <= text.size
+      and earlier + size <= text.size
+      and text[at + size - 1] == '\n'
+      and text[earlier + size - 1] == '\n'
+    :different(passed) => are_alike(text, at, earlier, passed.size)
+      and passed.size > 0
+      and text[at + passed.size - 1] == ','
+      and passed.columns == commas_in(text, at, passed.size)
+  }
+
   var offset = 0, passed = Passed { columns: 0, size: 0 }
   loop {
+    invariant are_alike(text, at, earlier, offset) and passed.is_last_comma(text, at, offset)
+
     now = text[at + offset..at + offset + 64]
     before = text[earlier + offset..earlier + offset + 64]
     stops = bitmask_x64(k => now[k] != before[k]) | bitmask_x64(k => now[k] == '\n')
     commas = bitmask_x64(k => now[k] == ',') & (stops -% 1) & ~stops
+    spec length = first_set_bit(stops)
+    proof bits_below_first(stops)
+    prove every k in 0..64 {
+      has_bit(stops, k)
+        == (text[at + offset + k] != text[earlier + offset + k] or text[at + offset + k] == '\n')
+    }
+
+    prove every k in 0..64 {
+      has_bit(commas, k) == (k < length and text[at + offset + k] == ',')
+    }
+
+    proof block_is_passed(text, at, earlier, offset, length, stops, commas, passed)
     passed.columns += commas.count_ones()
     if commas != 0 { passed.size = offset + commas.bit_width() }
+    prove passed.is_last_comma(text, at, offset + length)
     if stops != 0 {
       stop = first_set_bit(stops)
       return if now[stop] == before[stop] { :same(offset + stop + 1) } else { :different(passed) }
@@ -236,10 +343,17 @@ fn cell_at(text: [u8], start: Size) -> Cell? {
 
 // There has to be such a byte before the margin.
 inline fn find_byte(text: [u8], start: Size, is_wanted: fn(u8) -> Bool) -> Size {
+  claim start <= result < text.size and is_wanted(text[result])
+  claim every at in start..result { not is_wanted(text[at]) }
+
   var at = start
   loop {
+    invariant start <= at <= max(start, text.size)
+      and every passed in start..at { not is_wanted(text[passed]) }
+
     block = text[at..at + 32]
     found = bitmask_x32(k => is_wanted(block[k]))
+    prove every i in at..at + 32 { has_bit32(found, i - at) == is_wanted(text[i]) }
     if found != 0 { return at + found.trailing_zeros() }
     at += 32
   }
