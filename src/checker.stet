@@ -68,6 +68,11 @@ pub data TooManyFacts { step: Size, fact_count: Size }
 pub fn Checker.compile(conditions: [Condition]) -> Checker {
   claim fails == any condition in conditions { condition.facts().size > 64 }
   claim if succeeds { result.conditions() == conditions }
+  claim if fails TooManyFacts(e) {
+    e.step < conditions.size
+      and e.fact_count == conditions[e.step].facts().size
+      and e.fact_count > 64
+  }
 
   var circuits = List<Circuit>(), group_facts = Set<Fact>(), group_start = 0
   for step, condition in conditions {

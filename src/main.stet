@@ -98,6 +98,10 @@ fn bench(book: Runbook, compiled: Checker, recorded: Recording) -> u8 {
 }
 
 fn compile(book: Runbook, file: cli.File) -> Checker {
+  claim if succeeds {
+    result.conditions() == book.steps.map(step => step.precondition)
+  }
+
   Checker.compile(book.preconditions()) catch e {
     step = book.steps[e.step]
     problem = "\"{step.name}\" names {e.fact_count} facts, but the masks hold {max_facts}"
