@@ -1,5 +1,9 @@
 // These tests run the real main on a simulated machine.
+import sim
 import server/scenarios { CommandResult, run_command, start_command, write_file }
+import ./condition { Condition }
+import ./helpers { written }
+import ./truth { Truth }
 
 const failover = """
   page: not primary_up
@@ -45,6 +49,65 @@ test "a fact with no column is unknown, and gets a warning" with scenarios {
         stdout: "now\n  true     page\n  unknown  promote\n",
         stderr: "preconditions: - has no column for standby_up, so it's always unknown\n",
       }
+  })
+}
+
+// Forty steps name enough of these facts to need two pairs of masks.
+const fact_count = 90
+
+fn any_fact() -> Condition { :fact(Sim.below(fact_count)) }
+
+fn any_precondition() -> Condition {
+  :any([
+    :all([any_fact(), :negation(any_fact())]),
+    :all([any_fact(), :any([any_fact(), any_fact()])]),
+  ])
+}
+
+// Most of the facts, in any order.
+fn any_columns() -> List<Size> {
+  var columns = List<Size>()
+  for fact in 0..fact_count {
+    if Sim.below(8) > 0 { columns.insert(Sim.below(columns.size + 1), fact) }
+  }
+
+  columns
+}
+
+fn any_cell(truth: Truth) -> Text {
+  word = if truth == :unknown { sim.one_of(["unknown", ""]) } else { truth.word }
+  sim.one_of(["{word}", "{word}", "{word}", " {word} ", "\"{word}\""])
+}
+
+// The proofs cover the parts, so this is about how they're joined. The expected answers are worked
+// out from the truths that were drawn, with no reader, and the fact fN is always the Nth. The
+// program numbers facts as the runbook names them, and the columns come in a third order.
+test "check prints what the drawn truths give each step" (_seed: u8) with scenarios {
+  steps = List.filled_by(sim.one_of([1, 5, 40]), _ => any_precondition())
+  columns = any_columns()
+  var book = "", facts = "t,note{columns.map(fact => ",f{fact}").join("")}\n", expected = ""
+  for at, step in steps { book.add("step {at}: {written(step)}\n") }
+
+  var truths = List.filled(fact_count, Truth.unknown), cells = columns.map(_ => Text.new())
+  for row in 0..1 + Sim.below(8) {
+    for _ in 0..if row == 0 { 200 } else { sim.one_of([0, 1, 3, 30]) } {
+      at = Sim.below(columns.size)
+      truths[columns[at]] = sim.one_of(Truth.all)
+      cells[at] = any_cell(truths[columns[at]])
+    }
+
+    // A line break leaves the rest of the file to the general reader.
+    note = sim.one_of(["", "", "", "true", "true", "\"a,b\"", "\"a\nb\""])
+    facts.add("row {row},{note},{cells.join(",")}\n")
+    expected.add("row {row}\n")
+    for at, step in steps {
+      expected.add("  {step.evaluate(truths).word.pad_end(7)}  step {at}\n")
+    }
+  }
+
+  scenarios.run(main, autostart: false, files: [("book", book), ("facts", facts)], () => {
+    outcome = run_command("check book facts")
+    expect outcome.stdout == expected and outcome.exit_code == 0
   })
 }
 
