@@ -15,7 +15,6 @@ pub fn Findings.new() -> Findings { Findings { by_step: Map() } }
 pub fn Findings.is_empty(self) -> Bool {
   claim result == not any step: Size { @has(step) }
 
-  prove every step, _ in @by_step { @has(step) }
   @by_step.is_empty()
 }
 

@@ -42,7 +42,6 @@ pub inline fn Changes.add(edit self, step: Size, answer: Truth) {
 
   @room[@count] = Change { step: u32(step), answer }
   @count += 1
-  prove @list()[..@count - 1] == (old self).list()
 }
 
 // Makes the changes to `answers`, and forgets them.
@@ -52,13 +51,7 @@ pub fn Changes.apply(edit self, edit answers: [Truth]) {
     answer == ((old self).latest(step) else (old answers)[step])
   }
 
-  for at, change in @list() {
-    invariant every step, answer in answers {
-      answer == (last_answer(@list()[..at], step) else (old answers)[step])
-    }
-
-    answers[change.step] = change.answer
-  }
+  for change in @list() { answers[change.step] = change.answer }
 
   @count = 0
 }

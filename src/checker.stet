@@ -1,7 +1,7 @@
 // A whole runbook, compiled. It may name any number of facts, so its steps are split into groups
 // that name at most 64 between them, and each group gets a circuit and a pair of masks of its own.
 import ./changes { Changes }
-import ./circuit { Circuit, Levels, blank_levels_are_true }
+import ./circuit { Circuit, Levels }
 import ./condition { Condition, definite_answers_last, fills_in, meaning, names }
 import ./masks { Masks, max_facts, pack }
 import ./plain { Tree }
@@ -106,9 +106,6 @@ fn Checker.of(take circuits: List<Circuit>) -> Checker {
 
   var starts: List<Start> = [Start { word: 0, step: 0 }], depth: Size = 0
   for at, circuit in circuits {
-    invariant are_starts_of(starts, circuits[..at])
-    invariant every i in 0..at { circuits[i].depth <= depth }
-
     Start { word, step } = starts[at]
     starts.push(Start { word: word + circuit.word_count(), step: step + circuit.answer_count })
     depth = max(depth, circuit.depth)
@@ -160,9 +157,7 @@ pub fn Checker.check(self, masks: [Masks], edit carries: [Levels], edit levels: 
   for at, circuit in @circuits {
     invariant every done in 0..at { @circuits[done].has_run(@part_of(levels, done), masks[done]) }
 
-    spec before = levels
     circuit.check(masks[at], edit carries, edit levels[@starts[at].word..@starts[at + 1].word])
-    prove every done in 0..at { @part_of(levels, done) == @part_of(before, done) }
   }
 
   prove every snapshot: List<Truth> {
@@ -195,7 +190,6 @@ pub fn Checker.update(
     invariant every step in @starts[at].step..@step_count() { scratch.latest(step) is none }
 
     (start, end) = (@starts[at], @starts[at + 1])
-    proof steps_of_circuit(self, at)
     circuit.note_changes(
       before[start.word..end.word],
       after[start.word..end.word],
@@ -213,7 +207,6 @@ pub fn Checker.answers(self, levels: [Levels]) -> List<Truth> {
 
   var answers = List.filled(@step_count(), Truth.yes), scratch = Changes.new()
   blank = List.filled(levels.size, Levels {})
-  proof blank_workspace_is_true(self, blank)
   proof steps_are_counted(self)
   @update(blank, levels, edit scratch, edit answers)
   answers

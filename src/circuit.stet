@@ -104,8 +104,8 @@ pub simd fn Circuit.check(self, masks: Masks, edit carries: [Levels], edit level
 
   carries[..@depth].fill(Levels {})
   for at, word in @words {
+    // Between words, each depth's carry is the level of the inputs that still await their gate.
     invariant @place_of(at).has_carries(carries, masks, 0)
-    invariant every done in 0..at { levels[done].are_for(@gates, masks, 64 * done) }
 
     levels[at] = word.run(masks, edit carries, proof_only(@place_of(at)))
   }
@@ -216,7 +216,6 @@ pub inline fn Circuit.note_changes(
       steps_down = Int((now.not_true >> gate) & 1) + Int((now.is_false >> gate) & 1)
       proof output_is_found(self, after, at, gate)
       prove position == outputs_in(@gates, 64 * at + gate)
-      prove Truth.all[Int(Truth.yes) - steps_down] == @answer_in(after, position)
       changes.add(first_step + position, Truth.all[Int(Truth.yes) - steps_down])
       changed = clear_first_set_bit(changed)
       spec lane = gate + 1
@@ -233,10 +232,6 @@ pub inline fn Circuit.note_changes(
       lane,
       64,
     )
-  }
-
-  prove outputs_in(@gates, 64 * @words.size) == @answer_count by {
-    outputs_grow(@gates, @gates.size, 64 * @words.size)
   }
 }
 
@@ -263,13 +258,6 @@ pub spec fn Circuit.has_noted(
   }
 }
 
-// Levels in which nothing is set say that every condition is true.
-pub proof fn blank_levels_are_true(circuit: Circuit, levels: [Levels]) {
-  require every word in levels { word == Levels {} }
-
-  claim every position: Size { circuit.answer_in(levels, position) == :yes }
-}
-
 fn gates_for(conditions: [Condition], layout: Layout) -> List<Gate> {
   proved require every condition in conditions { has_bits_for(layout, condition) }
   claim are_nested(result, 0) and outputs_in(result, result.size) == conditions.size
@@ -280,9 +268,6 @@ fn gates_for(conditions: [Condition], layout: Layout) -> List<Gate> {
   var gates = List<Gate>()
   for at, condition in conditions {
     invariant are_nested(gates, 0) and outputs_in(gates, gates.size) == at
-    invariant every run: Run {
-      if run.follows(layout, gates) { run.answers(conditions, gates.size) }
-    }
 
     spec earlier = gates
     var gate = Gate { test: MaskTest {}, depth: 0 }
@@ -293,9 +278,7 @@ fn gates_for(conditions: [Condition], layout: Layout) -> List<Gate> {
     prove every run: Run {
       if run.follows(layout, gates) { run.answers(conditions, gates.size) }
     } by {
-      prove run.follows(layout, inputs) and run.follows(layout, earlier)
       prove run.inputs(earlier.size, 0) == 1
-      prove run.level(inputs.size) == meaning(condition, run.snapshot).level()
       one_more_output(earlier, inputs, run.gates)
     }
   }
@@ -336,7 +319,6 @@ fn Gate.need(
             )
           }
         } by {
-          prove run.inputs(old gates.size, @depth + 1) == 1
           prove run.level(old gates.size) == signed(run.masks.truth_at(bit), not wanted)
         }
       } else {
@@ -360,9 +342,6 @@ fn Gate.need(
           )
         }
       } by {
-        prove run.follows(layout, inputs)
-        prove run.inputs(old gates.size, @depth + 1) == 1
-        prove run.level(inputs.size) == weakest(parts, parts.size, not wanted, run.snapshot)
         deeper_gates_are_passed(run.gates, run.masks, old gates.size, inputs.size, @depth)
       }
     }
@@ -389,7 +368,6 @@ fn Gate.need_each(
   }
 
   for at, part in parts {
-    invariant @depth == old @depth and adds_inputs(old gates, gates, @depth)
     invariant every run: Run {
       if run.follows(layout, gates) {
         run.level_at(self, gates.size)
@@ -406,9 +384,6 @@ fn words_for(gates: [Gate]) -> List<Word> {
 
   var words = List<Word>(), outputs_before = 0
   for at in 0..gates.size.ceil_div(tests_at_once) {
-    invariant words.size == at and every i, word in words { word.holds(gates, 64 * i) }
-    invariant outputs_before == outputs_in(gates, 64 * at)
-
     word = word_for(gates, at * tests_at_once, outputs_before)
     proof ones_count_outputs(word, gates, 64 * at, 64)
     outputs_before += word.outputs.count_ones()
@@ -431,7 +406,6 @@ fn word_for(gates: [Gate], first: Size, outputs_before: Size) -> Word {
       has_bit(word.outputs, k) == (k < lane and is_at_depth(gates, first + k, 0))
     }
 
-    invariant have_own_depths(word.joins)
     invariant every depth: Size, k: Lane64 {
       has_bit(join_at(word.joins, depth).inputs, k)
         == (k < lane and is_at_depth(gates, first + k, depth + 1))
@@ -454,14 +428,12 @@ fn word_for(gates: [Gate], first: Size, outputs_before: Size) -> Word {
     }
   }
 
-  prove every join in word.joins { join_at(word.joins, join.depth) == join }
   prove every join in word.joins { join.marks(gates, first) }
   prove every depth: Size {
     is_idle(gates, first, depth) or any join in word.joins { join.depth == depth }
   }
 
   word.joins.sort_by(join => -join.depth)
-  prove have_own_depths(word.joins)
   word
 }
 

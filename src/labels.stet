@@ -72,9 +72,7 @@ pub inline fn Labels.add(edit self, label: [u8], edit last: List<u8>) {
   last.truncate(kept)
   last.extend(label[kept..])
 
-  prove @edits == old @edits + counts(dropped, added) + label[kept..]
   spec place = Place { end: @edits.size, kept }
-  prove is_edit(@edits, old @edits.size, place, old last, label)
   @all = proof_only(@all + [label])
   @places = proof_only(@places + [place])
 }
@@ -112,7 +110,6 @@ pub inline fn LabelReader.next(edit self) {
     and @label == @labels.all[old @done]
 
   spec (place, wanted) = (@labels.places[@done], @labels.all[@done])
-  prove is_edit(@labels.edits, @at, place, @label, wanted)
   edits = @labels.edits[..]
   (dropped, added) = read_counts(
     edits,
@@ -139,9 +136,7 @@ inline fn read_counts(
   at += 1
   if both != long_edit { return (Int(both) / 16, Int(both) % 16) }
 
-  proof leb128.reads_back(edits[at..], u64(dropped))
   first = long_count(edits, edit at)
-  proof leb128.reads_back(edits[at..], u64(added))
   (first, long_count(edits, edit at))
 }
 

@@ -125,20 +125,11 @@ pub inline fn MaskTests.run(self, masks: Masks) -> (u64, u64) {
     }
 
     (known, values) = (byte_of(masks.known, row), byte_of(masks.values, row))
-    spec (wrong_before, unknown_before) = (wrong, unknown)
+    spec wrong_before = wrong
     for lane in 0..tests_at_once {
       invariant every k in 0..tests_at_once {
         wrong[k]
           == if k < lane { wrong_before[k] | @wrong_in(row, k, masks) } else { wrong_before[k] }
-      }
-
-      invariant every k in 0..tests_at_once {
-        unknown[k]
-          == if k < lane {
-            unknown_before[k] | @unknown_in(row, k, masks)
-          } else {
-            unknown_before[k]
-          }
       }
 
       wrong[lane] |= (values ^ @wanted[row][lane]) & @facts[row][lane] & known
@@ -190,7 +181,4 @@ proof fn rows_add_up(tests: MaskTests, lane: Lane64, test: MaskTest, masks: Mask
         & byte_of(masks.known, row)
       != 0
   }) == (test.level(masks) == -1) by bits
-
-  prove (any row in 0..8 { byte_of(test.facts, row) & ~byte_of(masks.known, row) != 0 })
-    == (test.facts & ~masks.known != 0) by bits
 }

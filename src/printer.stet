@@ -84,7 +84,6 @@ fn Form.of(names: [Text]) -> Form {
   var lines = List<u8>(), answer_offsets = List<Size>()
   for at, name in names {
     invariant lines == lines_for(names, [], at) and answer_offsets.size == at
-    invariant every step, offset in answer_offsets { offset == size_of_lines(names, step) + 2 }
 
     answer_offsets.push(lines.size + indent.size)
     lines.extend("{indent}true     {name}\n")
@@ -108,6 +107,8 @@ pub fn Printer.print<E>(edit self, history: History, write: fn([u8]) fails E) {
     invariant labels.labels.all == history.labels.all
       and labels.done == at
       and identical(@form, old @form)
+
+    // `lines` is only corrected when it's needed, so it may be some changes behind.
     invariant 0 <= changes_in_lines <= changes.size
       and lines == @form.filled(changes, changes_in_lines)
     invariant 0 <= size <= @buffer.size
@@ -123,8 +124,6 @@ pub fn Printer.print<E>(edit self, history: History, write: fn([u8]) fails E) {
       (fresh, size) = (0, 0)
     }
 
-    prove @form.are_intact(printed, fresh, @buffer, size, changes)
-    spec (buffer_before, printed_before) = (@buffer, printed)
     if @buffer.size < size + block_size { @buffer.grow_to(size + block_size, 0) }
     @buffer[size..size + label.size].copy_from(label)
     @buffer[size + label.size] = '\n'
@@ -134,8 +133,6 @@ pub fn Printer.print<E>(edit self, history: History, write: fn([u8]) fails E) {
     if printed.get(fresh) is some(was)
         and was.start == now.start
         and (now.change_count - was.change_count) * bytes_per_correction <= lines.size {
-      prove @form.shows(buffer_before, was, changes)
-      prove target == buffer_before[was.start..was.start + lines.size]
       @form.correct(edit target, changes, was.change_count, end)
     } else {
       @form.correct(edit lines, changes, changes_in_lines, end)
@@ -143,13 +140,7 @@ pub fn Printer.print<E>(edit self, history: History, write: fn([u8]) fails E) {
       target.copy_from(lines)
     }
 
-    prove @form.shows(@buffer, now, changes)
-    prove @buffer[..size + block_size]
-      == buffer_before[..size] + label + "\n".bytes + @form.filled(changes, end)
     if fresh < printed.size { printed[fresh] = now } else { printed.push(now) }
-    proof block_leaves_others_intact(
-      @form, changes, printed_before, printed, fresh, buffer_before, @buffer, size, now,
-    )
     fresh += 1
     size += block_size
   }
@@ -173,11 +164,7 @@ fn Form.correct(self, edit lines: [u8], changes: [Change], start: Size, end: Siz
     invariant lines == @filled(changes, start + done)
 
     offset = @answer_offsets[change.step]
-    spec before = lines
     lines.store_le64(offset, padded_answers[Int(change.answer)])
-    prove lines[offset..offset + 8] == padded(change.answer) by { cases change.answer }
-    prove lines == before[..offset] + padded(change.answer) + before[offset + 8..]
-    prove changes[..start + done + 1] == changes[..start + done] + [change]
     proof one_answer_changes(@names, changes[..start + done], change, @names.size)
   }
 }

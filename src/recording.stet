@@ -44,11 +44,7 @@ fn read_rows(text: Str, fact_names: Set<Text>, capacity: Size) -> Recording {
   header = Header.for_columns(reader.names, fact_names)
 
   var writer = Writer.new(fact_names.size, capacity)
-  while reader.next() {
-    invariant header.leaves_rest_unknown(writer)
-
-    take_row(reader, header, edit writer)
-  }
+  while reader.next() { take_row(reader, header, edit writer) }
 
   var missing_facts = List<Text>()
   for fact in 0..fact_names.size {
@@ -60,7 +56,6 @@ fn read_rows(text: Str, fact_names: Set<Text>, capacity: Size) -> Recording {
       other == fact or fact_names.key_at(other) != fact_names.key_at(fact)
     } by {
       prove fact_names.position(fact_names.key_at(other)) == other
-      prove fact_names.position(fact_names.key_at(fact)) == fact
     }
 
     if header.columns[fact] is none { missing_facts.push(fact_names.key_at(fact)) }
@@ -83,13 +78,6 @@ fn take_row(reader: csv.Reader, header: Header, edit writer: Writer) {
   }
 
   for column, held in header.facts_by_column {
-    invariant header.leaves_rest_unknown(writer) and writer.written() == (old writer).written()
-    invariant every done in 0..column {
-      if header.facts_by_column[done] is some(fact) {
-        done < reader.row.size and spelled(reader.row[done].trim()) == writer.truths[fact]
-      }
-    }
-
     fact = held else continue
     cell = reader.row[column].trim()
     truth = parse_cell(cell) else fail InvalidRow {
@@ -156,20 +144,6 @@ fn Header.for_columns(names: [Text], fact_names: Set<Text>) -> Header {
   var facts_by_column = List<Fact?>.filled(names.size, none)
   var columns = List<Size?>.filled(fact_names.size, none)
   for column in 1..names.size {
-    invariant every at, held in facts_by_column {
-      if held is some(fact) { fact < columns.size and columns[fact] == at }
-    }
-
-    invariant every fact, found in columns {
-      if found is some(at) {
-        0 < at < min(column, names.size)
-          and names[at] == fact_names.key_at(fact)
-          and facts_by_column[at] == fact
-      } else {
-        every at in 1..min(column, names.size) { names[at] != fact_names.key_at(fact) }
-      }
-    }
-
     if fact_names.position(names[column]) is some(fact) and columns[fact] is none {
       facts_by_column[column] = fact
       columns[fact] = column

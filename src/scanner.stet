@@ -70,7 +70,6 @@ pub fn scan<E>(
       filled += count
     }
 
-    prove scanner.can_compare_before(buffer, at)
     spec before_growing = buffer
     buffer.grow_to(2 * filled + margin, 0)
     proof last_row_moves(scanner, before_growing, buffer, at, 0)
@@ -163,7 +162,6 @@ inline fn Scanner.take_cells(edit self, text: [u8], label_end: Size) -> Size? {
   // `at` is the end of the cell in `column`, and `earlier` is the end of that cell in the last row.
   var column = 0, at = label_end, earlier = last_row else 0
   while text[at] == ',' and column + 1 < facts.size {
-    invariant identical(@header, old @header) and @writer.written() == (old self).writer.written()
     invariant 0 <= column
       and row.ends.size == column + 1
       and row.ends[0] == label_end
@@ -191,12 +189,7 @@ inline fn Scanner.take_cells(edit self, text: [u8], label_end: Size) -> Size? {
     }
 
     column += passed.columns
-    prove row.ends.size == column
-      and row.ends[column - 1] == at + passed.size - 1
-      and text[at + passed.size - 1] == ','
-    spec truths_before = @writer.truths
     at = try @take_cell(text, at + passed.size, facts[column])
-    proof one_more_cell(text, @header, row, truths_before, @writer.truths, at)
     spec row = Row { ends: row.ends + [Int(at)] }
     if last_row is not none and column + 1 < facts.size {
       prove last.has_cell(text, column, facts, last_truths)
@@ -348,12 +341,8 @@ inline fn find_byte(text: [u8], start: Size, is_wanted: fn(u8) -> Bool) -> Size 
 
   var at = start
   loop {
-    invariant start <= at <= max(start, text.size)
-      and every passed in start..at { not is_wanted(text[passed]) }
-
     block = text[at..at + 32]
     found = bitmask_x32(k => is_wanted(block[k]))
-    prove every i in at..at + 32 { has_bit32(found, i - at) == is_wanted(text[i]) }
     if found != 0 { return at + found.trailing_zeros() }
     at += 32
   }

@@ -192,7 +192,6 @@ pub inline fn ChangeReader.next(edit self) -> (Fact, Truth)? {
       and @done() == (old self).done() + 1
   }
 
-  prove @passed + 1 < @trail.size and @trail[@passed + 1].follows(@trail[@passed], @snapshots)
   mask = u64.max_value() >> (64 - 8 * @code_size)
   code = Int(@codes.load_le64(@at) & mask)
   proof code_reads_back(@codes, @at, @trail[@passed + 1].code, @code_size)
@@ -207,11 +206,7 @@ pub inline fn ChangeReader.advance(edit self, edit truths: [Truth]) {
   claim @snapshots == old @snapshots and @done() == (old self).done() + 1
   claim truths == @truths() and truths == @snapshots[(old self).done()]
 
-  while @next() is some((fact, truth)) {
-    invariant @snapshots == old @snapshots and @done() == (old self).done() and truths == @truths()
-
-    truths[fact] = truth
-  }
+  while @next() is some((fact, truth)) { truths[fact] = truth }
 }
 
 // The label of the snapshot at `position`, which takes reading all the earlier ones.
@@ -219,11 +214,7 @@ pub fn Segment.label(self, position: Size) -> Text {
   require position < @count
 
   var labels = @labels.reader()
-  while labels.done <= position {
-    invariant labels.labels.all == @labels.all
-
-    labels.next()
-  }
+  while labels.done <= position { labels.next() }
 
   labels.label.utf8_lossy()
 }
@@ -236,9 +227,6 @@ pub fn Segment.snapshots(self) -> List<Snapshot> {
   var snapshots = List<Snapshot>()
   for done in 0..@count {
     invariant changes.snapshots == @truths and changes.done() == done and truths == changes.truths()
-    invariant labels.labels.all == @labels.all and labels.done == done
-    invariant snapshots.size == done
-      and every at, snapshot in snapshots { snapshot.truths == @truths[at] }
 
     changes.advance(edit truths)
     labels.next()

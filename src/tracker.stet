@@ -2,7 +2,6 @@
 import ./changes { Change, Changes, last_answer }
 import ./checker {
   Checker, Workspace, blank_workspace_is_true, circuits_answer_for_all, steps_are_counted,
-  steps_of_circuit,
 }
 import ./circuit { Levels }
 import ./condition { meaning }
@@ -47,15 +46,8 @@ pub fn Tracker.new(checker: read Checker, fact_count: Size) -> Tracker {
   var uses_by_fact = List.filled(fact_count, List<Use>())
   for at, circuit in checker.circuits {
     invariant has_only_uses(uses_by_fact, checker)
-    invariant every done in 0..at { has_uses(uses_by_fact, done, checker.circuits[done].layout) }
 
-    for bit, fact in circuit.layout {
-      invariant has_only_uses(uses_by_fact, checker)
-        and has_uses(uses_by_fact, at, circuit.layout[..bit])
-      invariant every done in 0..at { has_uses(uses_by_fact, done, checker.circuits[done].layout) }
-
-      uses_by_fact[fact].push(Use { circuit: at, bit })
-    }
+    for bit, fact in circuit.layout { uses_by_fact[fact].push(Use { circuit: at, bit }) }
   }
 
   Tracker { checker, uses_by_fact }
@@ -84,15 +76,12 @@ pub simd fn Tracker.history(self, segment: Segment) -> History {
   var facts = segment.change_reader(), changes = Changes.new(), ends = List<u32>()
   for done in 0..segment.count {
     invariant facts.snapshots == segment.truths and facts.done() == done and ends.size == done
-    invariant progress.is_at(@checker, facts.truths()) and progress.has_noted(@checker, changes)
     invariant every at, end in ends {
       end <= changes.count and are_answers(changes.list()[..end], @checker, segment.truths[at])
     }
 
-    spec earlier = changes.list()
     changes.make_room(@checker.step_count())
     @check_next(edit facts, edit progress, edit changes)
-    prove every end in ends { changes.list()[..end] == earlier[..end] }
     ends.push(u32(changes.count))
   }
 
@@ -117,9 +106,7 @@ inline fn Tracker.check_next(
 
   spec var truths = facts.truths()
   while facts.next() is some((fact, truth)) {
-    invariant facts.snapshots == old facts.snapshots and facts.done() == (old facts).done()
     invariant truths == facts.truths() and progress.is_at(@checker, truths)
-    invariant progress.noted == old progress.noted
 
     @set(fact, truth, proof_only(truths), edit progress)
     spec truths = facts.truths()
@@ -127,7 +114,6 @@ inline fn Tracker.check_next(
 
   while progress.stale.pop() is some(at) {
     invariant progress.is_at(@checker, truths) and progress.has_noted(@checker, changes)
-    invariant (old changes).list().is_prefix_of(changes.list())
 
     @rerun(at, edit progress, edit changes)
   }
@@ -186,7 +172,6 @@ inline fn Tracker.rerun(self, at: Size, edit progress: Progress, edit changes: C
   circuit.note_changes(before, now, start.step, edit changes)
   before.copy_from(now)
 
-  proof steps_of_circuit(@checker, at)
   prove @checker.part_of(progress.noted, at) == progress.workspace.levels[start.word..end.word]
   prove every other in 0..@checker.circuits.size {
     other == at

@@ -105,13 +105,8 @@ fn run_on(segment: Segment, steps: [Tree], checker: Checker) -> (List<Lap>, Find
   proof steps_are_counted(checker)
   var changes = segment.change_reader(), laps = List<Lap>(), findings = Findings.new(), done = 0
   while done < segment.count {
-    invariant changes.snapshots == segment.truths
-      and changes.done() == done
-      and truths == changes.truths()
     invariant 0 <= done <= segment.count
       and are_found(findings, steps, checker, segment.truths, done)
-    invariant compiled.size == checker.step_count()
-      and every step, answer in compiled { answer == checker.answer_in(levels, step) }
 
     edit lap = slots.first_items(segment.count - done)
     for at, edit slot in lap {
@@ -127,12 +122,9 @@ fn run_on(segment: Segment, steps: [Tree], checker: Checker) -> (List<Lap>, Find
     laps.push(time_lap(edit lap, steps, checker, edit carries))
     for at, slot in lap {
       invariant are_found(findings, steps, checker, segment.truths, done + at)
-      invariant compiled.size == checker.step_count()
-        and every step, answer in compiled { answer == checker.answer_in(levels, step) }
 
       checker.update(levels, slot.levels, edit scratch, edit compiled)
       levels.copy_from(slot.levels)
-      prove levels == slot.levels
       findings.compare(slot.plain, compiled, () => segment.label(done + at))
     }
 

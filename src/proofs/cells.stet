@@ -99,6 +99,4 @@ proof fn usual_cell_is_spelled(text: [u8], start: Size, usual: Spelling) {
   } else {
     prove usual.size == 0 and usual.truth == :unknown
   }
-
-  prove inside(cell).trim() == cell
 }

@@ -89,9 +89,4 @@ proof fn one_more_output(earlier: [Gate], inputs: [Gate], gates: [Gate]) {
   require adds_inputs(earlier, inputs, 0), inputs.is_prefix_of(gates)
 
   claim outputs_in(gates, inputs.size) == outputs_in(earlier, earlier.size)
-
-  prove every at in 0..earlier.size + 1 { outputs_in(gates, at) == outputs_in(earlier, at) }
-  prove every at in earlier.size..inputs.size + 1 {
-    outputs_in(gates, at) == outputs_in(earlier, earlier.size)
-  }
 }

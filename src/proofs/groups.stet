@@ -38,26 +38,13 @@ proof fn conditions_are_in_order(checker: Checker, count: Int) {
     }
   }
 
-  if count > 0 {
-    conditions_are_in_order(checker, count - 1)
-    prove conditions
-      == conditions_of(checker.circuits[..count - 1]) + checker.circuits[count - 1].conditions
-  }
+  if count > 0 { conditions_are_in_order(checker, count - 1) }
 }
 
 pub proof fn steps_are_counted(checker: Checker) {
   claim checker.conditions().size == checker.step_count()
 
   conditions_are_in_order(checker, checker.circuits.size)
-}
-
-// A circuit answers for the steps from its start to the next one's.
-pub proof fn steps_of_circuit(checker: Checker, at: Size) {
-  require at < checker.circuits.size
-
-  claim every step in checker.starts[at].step..checker.starts[at + 1].step {
-    circuit_of(checker.starts, checker.circuits.size, step) == at
-  }
 }
 
 // If each circuit has its own answers, every step has its answer.
@@ -75,25 +62,11 @@ pub proof fn circuits_answer_for_all(
   claim checker.has_answers(levels, snapshot)
 
   conditions_are_in_order(checker, checker.circuits.size)
-  prove checker.circuits[..checker.circuits.size] == checker.circuits
-  prove every step, condition in checker.conditions() {
-    checker.answer_in(levels, step) == meaning(condition, snapshot)
-  } by {
-    at = circuit_of(checker.starts, checker.circuits.size, step)
-    (circuit, position) = (checker.circuits[at], step - checker.starts[at].step)
-    prove 0 <= at < checker.circuits.size and 0 <= position < circuit.conditions.size
-    prove circuit.conditions[position] == condition
-    prove masks[at].stand_for(snapshot, circuit.layout)
-    prove circuit.has_answers(checker.part_of(levels, at), snapshot)
-  }
 }
 
 // In a new workspace, every answer is true.
 pub proof fn blank_workspace_is_true(checker: Checker, levels: [Levels]) {
   require every word in levels { word == Levels {} }
 
-  claim every step in 0..checker.step_count() { checker.answer_in(levels, step) == :yes } by {
-    at = circuit_of(checker.starts, checker.circuits.size, step)
-    blank_levels_are_true(checker.circuits[at], checker.part_of(levels, at))
-  }
+  claim every step in 0..checker.step_count() { checker.answer_in(levels, step) == :yes }
 }

@@ -55,39 +55,5 @@ proof fn one_answer_changes(names: [Text], changes: [Change], change: Change, co
     after == before
   }
 
-  prove (changes + [change])[..changes.size] == changes
   if count > 0 { one_answer_changes(names, changes, change, count - 1) }
-}
-
-// Writing a label and the lines of `now` from `size` on doesn't touch any lines that are relied on.
-proof fn block_leaves_others_intact(
-  form: Form,
-  changes: [Change],
-  printed: [Printed],
-  with_now: [Printed],
-  fresh: Int,
-  before: [u8],
-  after: [u8],
-  size: Int,
-  now: Printed,
-) {
-  spec end = now.start + form.lines.size
-
-  require form.are_intact(printed, fresh, before, size, changes), form.shows(after, now, changes)
-  require 0 <= size <= now.start, size <= before.size <= after.size
-  require every at in 0..before.size { size <= at < end or after[at] == before[at] }
-  require with_now
-    == if fresh < printed.size { printed.with_item_at(fresh, now) } else { printed + [now] }
-
-  claim form.are_intact(with_now, fresh + 1, after, end, changes)
-
-  prove every lines in printed {
-    if form.shows(before, lines, changes)
-        and (lines.start + form.lines.size <= size or lines.start >= end) {
-      form.shows(after, lines, changes)
-    }
-  } by {
-    prove after[lines.start..lines.start + form.lines.size]
-      == before[lines.start..lines.start + form.lines.size]
-  }
 }

@@ -13,18 +13,6 @@ proof fn outputs_grow(gates: [Gate], fewer: Int, more: Int) {
 
   claim outputs_in(gates, fewer) <= outputs_in(gates, more) <= outputs_in(gates, gates.size)
   claim if fewer >= gates.size { outputs_in(gates, fewer) == outputs_in(gates, more) }
-
-  prove every count in 0..more + 1 {
-    outputs_in(gates, min(fewer, count)) <= outputs_in(gates, count)
-  }
-
-  prove every count in 0..gates.size + 1 {
-    outputs_in(gates, min(more, count)) <= outputs_in(gates, count)
-  }
-
-  prove every count in gates.size..max(more, gates.size) + 1 {
-    outputs_in(gates, count) == outputs_in(gates, gates.size)
-  }
 }
 
 // Counting the outputs before a gate gives the position of the condition that it answers.
@@ -39,11 +27,9 @@ proof fn output_is_found(circuit: Circuit, levels: [Levels], at: Size, lane: Lan
 
   gates = circuit.gates
   ones_count_outputs(circuit.words[at], gates, 64 * at, lane)
-  outputs_grow(gates, 64 * at + lane + 1, gates.size)
   found = output_gate(gates, gates.size, position)
   if found < 64 * at + lane { outputs_grow(gates, found + 1, 64 * at + lane) }
   if found > 64 * at + lane { outputs_grow(gates, 64 * at + lane + 1, found) }
-  prove found == 64 * at + lane
 }
 
 proof fn unchanged_gates_are_passed(
@@ -97,8 +83,6 @@ proof fn unchanged_gates_are_passed(
     if has_bit(circuit.words[at].outputs, end - 1) {
       output_is_found(circuit, before, at, end - 1)
       output_is_found(circuit, after, at, end - 1)
-    } else {
-      prove outputs_in(circuit.gates, 64 * at + end) == outputs_in(circuit.gates, 64 * at + end - 1)
     }
   }
 }

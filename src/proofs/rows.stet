@@ -86,8 +86,6 @@ proof fn cells_are_in_order(text: [u8], facts: [Fact?], row: Row, truths: [Truth
 
   claim every later in 0..row.ends.size {
     every earlier in 0..later { row.ends[earlier] < row.ends[later] }
-  } by {
-    if later > 0 { prove row.has_cell(text, later, facts, truths) }
   }
 }
 
@@ -97,21 +95,9 @@ proof fn row_is_one_line(text: [u8], facts: [Fact?], row: Row, truths: [Truth]) 
   claim row.ends[0] < row.end(text)
     and every at in row.ends[0]..row.end(text) - 1 { text.get(at) != '\n' }
 
-  cells_are_in_order(text, facts, row, truths)
   prove every column in 0..row.ends.size {
     every at in row.ends[0]..row.ends[column] { text.get(at) != '\n' }
-  } by {
-    if column > 0 { cell_has_no_line_feed(text, facts, row, truths, column) }
   }
-}
-
-proof fn cell_has_no_line_feed(text: [u8], facts: [Fact?], row: Row, truths: [Truth], column: Int) {
-  require row.has_cell(text, column, facts, truths)
-
-  claim every at in row.ends[column - 1]..row.ends[column] { text[at] != '\n' }
-
-  start = row.ends[column - 1] + 1
-  prove every at in start..row.ends[column] { text[start..row.ends[column]][at - start] != '\n' }
 }
 
 // In a plain row, counting the commas in `size` bytes tells which cell the last of them is in.
@@ -133,13 +119,8 @@ proof fn commas_count_cells(
   claim at < row.ends[reached]
     or (reached + 1 == facts.size and at == row.ends[reached] and text.get(at) == '\r')
 
-  if size == 1 {
-    prove row.has_cell(text, column + 1, facts, truths)
-  } else {
+  if size > 1 {
     commas_count_cells(text, facts, row, truths, column, size - 1)
-    before = column + commas_in(text, row.ends[column], size - 1)
-    prove text.get(at) != '\n'
-    if before + 1 < facts.size { prove row.has_cell(text, before + 1, facts, truths) }
   }
 }
 
@@ -165,26 +146,6 @@ proof fn cells_are_copied(
   claim copied.has_cells(text, facts, truths) and if row.is_plain(text) { copied.is_plain(text) }
 
   cells_are_in_order(text, facts, last, last_truths)
-  prove every i in at..at + size { text[i] == text[i - at + earlier] } by {
-    prove text[at..at + size][i - at] == text[earlier..earlier + size][i - at]
-  }
-
-  prove every column in 1..count { copied.has_cell(text, column, facts, truths) } by {
-    if column < row.ends.size {
-      prove row.has_cell(text, column, facts, truths)
-    } else {
-      prove last.has_cell(text, column, facts, last_truths)
-      prove earlier <= last.ends[column - 1] and last.ends[column] <= earlier + size
-      prove text[copied.ends[column - 1] + 1..copied.ends[column]]
-        == text[last.ends[column - 1] + 1..last.ends[column]]
-    }
-  }
-
-  prove every column in row.ends.size..count {
-    every i in copied.ends[column - 1] + 1..copied.ends[column] { text.get(i) != ',' }
-  } by {
-    prove earlier <= last.ends[column - 1] and last.ends[column] <= earlier + size
-  }
 }
 
 // Whether this is part of a row that's being read, and can be compared with `last` from here on.
@@ -208,14 +169,6 @@ proof fn alike_bytes_have_same_commas(text: [u8], at: Int, earlier: Int, size: I
 
   claim commas_in(text, at, size) == commas_in(text, earlier, size)
   claim every i in earlier..earlier + size { text[i] == text[i - earlier + at] and text[i] != '\n' }
-
-  prove every i in earlier..earlier + size { text[i] == text[i - earlier + at] } by {
-    prove text[at..at + size][i - earlier] == text[earlier..earlier + size][i - earlier]
-  }
-
-  prove every count in 0..size + 1 {
-    commas_in(text, at, count) == commas_in(text, earlier, count)
-  }
 }
 
 proof fn cells_are_the_same(
@@ -243,7 +196,6 @@ proof fn cells_are_the_same(
 
   alike_bytes_have_same_commas(text, at, earlier, passed.size)
   commas_count_cells(text, facts, last, last_truths, row.ends.size - 1, passed.size)
-  prove text.get(earlier + passed.size - 1) == ','
   cells_are_copied(text, facts, row, truths, last, last_truths, count, passed.size)
 }
 
@@ -268,37 +220,8 @@ proof fn rest_is_the_same(
   claim whole.is_whole(text, facts, truths) and whole.end(text) == at + size
   claim if row.is_plain(text) { whole.is_plain(text) }
 
-  prove last.has_cell(text, row.ends.size, facts, last_truths)
-  alike_bytes_have_same_commas(text, at, earlier, size - 1)
   row_is_one_line(text, facts, last, last_truths)
   cells_are_in_order(text, facts, last, last_truths)
-  prove text.get(last.end(text) - 1) == '\n' and last.ends[0] <= earlier < last.end(text) - 1
-  prove last.end(text) == earlier + size
-  cells_are_copied(text, facts, row, truths, last, last_truths, facts.size, size - 1)
-}
-
-// No two columns hold the same fact, so taking a cell leaves the earlier cells right.
-proof fn one_more_cell(
-  text: [u8],
-  header: Header,
-  row: Row,
-  before: [Truth],
-  after: [Truth],
-  end: Int,
-) {
-  spec (facts, column) = (header.facts_by_column, row.ends.size)
-
-  require 0 < column < facts.size, row.has_cells(text, facts, before)
-  require 0 <= row.ends[column - 1] < end <= text.size, text[row.ends[column - 1]] == ','
-  require is_cell_for(text[row.ends[column - 1] + 1..end], facts[column], after)
-  require every other, truth in before { other == facts[column] or after.get(other) == truth }
-
-  spec longer = Row { ends: row.ends + [end] }
-  claim longer.has_cells(text, facts, after)
-
-  prove every earlier in 1..column { longer.has_cell(text, earlier, facts, after) } by {
-    prove row.has_cell(text, earlier, facts, before)
-  }
 }
 
 // The last row is still there to compare with, if its bytes have only moved back in the buffer.
@@ -324,19 +247,5 @@ proof fn last_row_moves(scanner: Scanner, before: [u8], after: [u8], limit: Int,
     row = scanner.row
     cells_are_in_order(before, facts, row, truths)
     prove every at in 0..min(limit, before.size) - distance { after[at] == before[at + distance] }
-    prove every column in 1..row.ends.size { moved.has_cell(after, column, facts, truths) } by {
-      prove row.has_cell(before, column, facts, truths)
-      prove row.ends[0] <= row.ends[column - 1] and row.ends[column] <= row.ends[row.ends.size - 1]
-      prove after[moved.ends[column - 1] + 1..moved.ends[column]]
-        == before[row.ends[column - 1] + 1..row.ends[column]]
-    }
-
-    prove every column in 1..row.ends.size {
-      every at in moved.ends[column - 1] + 1..moved.ends[column] { after.get(at) != ',' }
-    } by {
-      prove row.ends[0] <= row.ends[column - 1] and row.ends[column] <= row.ends[row.ends.size - 1]
-    }
-
-    prove if distance == 0 { moved == row }
   }
 }

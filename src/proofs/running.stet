@@ -111,18 +111,11 @@ proof fn joins_can_start(
   }
 
   prove every lane in 0..64 {
-    if first + lane < gates.size { levels.has(lane, gates[first + lane].test.level(masks)) }
-  } by {
-    prove word.tests.has(lane, gates[first + lane].test)
-  }
-
-  prove every lane in 0..64 {
     if first + lane < gates.size and not word.is_yet_to_join(0, gates[first + lane].depth) {
       level_of(gates, masks, first + lane) == gates[first + lane].test.level(masks)
     }
   } by {
     prove is_idle(gates, first, gates[first + lane].depth)
-    prove not is_joined(gates, first + lane, gates[first + lane].depth)
   }
 }
 
@@ -173,8 +166,6 @@ proof fn sum_carries_inputs(join: Join, marked: u64, carry: u64) {
   claim every lane in 0..64 {
     has_bit(join.sum(marked, carry) & join.gates, lane)
       == (has_bit(join.gates, lane) and join.reaches(marked, carry, lane))
-  } by {
-    one_lane_of_the_sum(join, marked, carry, lane)
   }
 
   claim (join.sum(marked, carry) < ~join.gates) == join.reaches(marked, carry, 64)
@@ -208,26 +199,7 @@ proof fn join_gives_inputs(
     level = inputs_level(gates, masks, first + lane, join.depth)
     join.reaches(~levels.not_true, carry.is_false, lane) == (level == -1)
       and join.reaches(~levels.is_false, carry.not_true, lane) == (level != 1)
-  } by {
-    if lane > 0 { one_more_gate(gates, masks, first + lane - 1, join.depth) }
   }
-
-  prove every lane in 0..64 { not has_bit(join.gates & join.inputs, lane) }
-}
-
-// A gate that's neither joined at `depth` nor an input to it leaves that depth's inputs as they
-// are.
-proof fn one_more_gate(gates: [Gate], masks: Masks, at: Int, depth: Size) {
-  require at >= 0, are_nested(gates, 0)
-
-  claim inputs_level(gates, masks, at + 1, depth)
-    == if is_joined(gates, at, depth) {
-      1
-    } else if is_at_depth(gates, at, depth + 1) {
-      min(inputs_level(gates, masks, at, depth), -level_of(gates, masks, at))
-    } else {
-      inputs_level(gates, masks, at, depth)
-    }
 }
 
 proof fn idle_word_keeps_inputs(gates: [Gate], masks: Masks, first: Int, depth: Size) {
@@ -237,8 +209,6 @@ proof fn idle_word_keeps_inputs(gates: [Gate], masks: Masks, first: Int, depth: 
 
   prove every lane in 0..65 {
     inputs_level(gates, masks, first + lane, depth) == inputs_level(gates, masks, first, depth)
-  } by {
-    if lane > 0 { one_more_gate(gates, masks, first + lane - 1, depth) }
   }
 }
 
