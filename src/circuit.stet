@@ -171,17 +171,11 @@ pub inline fn Circuit.note_changes(
   edit changes: Changes,
 ) {
   require before.size == @word_count(), after.size == @word_count()
-  claim @has_noted(before, after, first_step, old changes, changes, @answer_count)
+  spec task = Noting { before, after, first_step, earlier: old changes }
+  claim @has_noted(task, changes, @answer_count)
 
   for at, word in @words {
-    invariant @has_noted(
-      before,
-      after,
-      first_step,
-      old changes,
-      changes,
-      outputs_in(@gates, 64 * at),
-    )
+    invariant @has_noted(task, changes, outputs_in(@gates, 64 * at))
 
     (was, now) = (before[at], after[at])
     var changed = ((was.not_true ^ now.not_true) | (was.is_false ^ now.is_false)) & word.outputs
@@ -191,27 +185,10 @@ pub inline fn Circuit.note_changes(
         has_bit(changed, k) == (k >= lane and word.has_changed(was, now, k))
       }
 
-      invariant @has_noted(
-        before,
-        after,
-        first_step,
-        old changes,
-        changes,
-        outputs_in(@gates, 64 * at + lane),
-      )
+      invariant @has_noted(task, changes, outputs_in(@gates, 64 * at + lane))
 
       gate = first_set_bit(changed)
-      proof unchanged_gates_are_passed(
-        self,
-        before,
-        after,
-        first_step,
-        old changes,
-        changes,
-        at,
-        lane,
-        gate,
-      )
+      proof unchanged_gates_are_passed(self, task, changes, at, lane, gate)
       position = word.outputs_before + (word.outputs & ((u64(1) << gate) - 1)).count_ones()
       steps_down = Int((now.not_true >> gate) & 1) + Int((now.is_false >> gate) & 1)
       proof output_is_found(self, after, at, gate)
@@ -221,31 +198,17 @@ pub inline fn Circuit.note_changes(
       spec lane = gate + 1
     }
 
-    proof unchanged_gates_are_passed(
-      self,
-      before,
-      after,
-      first_step,
-      old changes,
-      changes,
-      at,
-      lane,
-      64,
-    )
+    proof unchanged_gates_are_passed(self, task, changes, at, lane, 64)
   }
 }
 
+// What `note_changes` was given.
+spec data Noting { before: List<Levels>, after: List<Levels>, first_step: Int, earlier: Changes }
+
 // Whether `changes` adds to `earlier` the new answer of each of the first `count` conditions,
 // unless that's the same as before, and adds nothing about any other step.
-pub spec fn Circuit.has_noted(
-  self,
-  before: [Levels],
-  after: [Levels],
-  first_step: Size,
-  earlier: Changes,
-  changes: Changes,
-  count: Int,
-) -> Bool {
+spec fn Circuit.has_noted(self, task: Noting, changes: Changes, count: Int) -> Bool {
+  Noting { before, after, first_step, earlier } = task
   earlier.list().is_prefix_of(changes.list()) and every step: Size {
     position = step - first_step
     is_kept = changes.latest(step) == earlier.latest(step)

@@ -34,52 +34,27 @@ proof fn output_is_found(circuit: Circuit, levels: [Levels], at: Size, lane: Lan
 
 proof fn unchanged_gates_are_passed(
   circuit: Circuit,
-  before: [Levels],
-  after: [Levels],
-  first_step: Size,
-  earlier: Changes,
+  task: Noting,
   changes: Changes,
   at: Size,
   start: Int,
   end: Int,
 ) {
+  spec (before, after) = (task.before, task.after)
+
   require at < circuit.words.size, before.size == circuit.words.size, after.size == before.size
-  require 0 <= start <= end <= 64
+  require 0 <= start <= end <= 64, task.first_step >= 0
   require every lane in start..end {
     not circuit.words[at].has_changed(before[at], after[at], lane)
   }
 
-  require circuit.has_noted(
-    before,
-    after,
-    first_step,
-    earlier,
-    changes,
-    outputs_in(circuit.gates, 64 * at + start),
-  )
+  require circuit.has_noted(task, changes, outputs_in(circuit.gates, 64 * at + start))
   decreases end
 
-  claim circuit.has_noted(
-    before,
-    after,
-    first_step,
-    earlier,
-    changes,
-    outputs_in(circuit.gates, 64 * at + end),
-  )
+  claim circuit.has_noted(task, changes, outputs_in(circuit.gates, 64 * at + end))
 
   if start < end {
-    unchanged_gates_are_passed(
-      circuit,
-      before,
-      after,
-      first_step,
-      earlier,
-      changes,
-      at,
-      start,
-      end - 1,
-    )
+    unchanged_gates_are_passed(circuit, task, changes, at, start, end - 1)
     if has_bit(circuit.words[at].outputs, end - 1) {
       output_is_found(circuit, before, at, end - 1)
       output_is_found(circuit, after, at, end - 1)
