@@ -12,6 +12,7 @@
 4. Checking compiled steps never touches the heap.
 5. A fact that nobody recorded is unknown, and is never taken for true or false.
 6. If the two evaluators ever disagree, the benchmark names the step and doesn't exit with 0.
+7. `check` prints each snapshot's own answers under its label, each beside its step. A fact only ever gets its truth from its own column.
 
 ## Other rules
 - One mistake in either file, or one refused precondition, stops the run before any answer is printed. The message gives the line.

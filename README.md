@@ -71,28 +71,55 @@ Both commands use every core, unless `STET_CORES` gives fewer. Busy cores slow e
 to 1 for the steadiest times from `bench`.
 
 ## What's proved
-These hold for every runbook and snapshot, once they've been read.
-- The plain evaluator follows Kleene's logic (`Tree.of`, `Tree.evaluate`), and so does the simpler
-  one that the tests use (`Condition.evaluate`).
-- In that logic, an answer of true or false stays the same when any unknown facts are filled in,
-  either way (`definite_answers_last`).
+These hold for every runbook, once it's been parsed, and for every call that returns. The lemmas are
+in src/proofs/.
+
+**Answers**
+- Every step's compiled answer is the plain evaluator's, whichever facts are true, false or unknown
+  (`compiled_answers_are_plain`). That's proved of the code that runs, from the gates and their
+  words down to the 64 tests at a time (`Checker.pack`, `Checker.check`, `Checker.update`).
+- Both follow Kleene's logic, as `meaning` defines it. So does the simpler evaluator that the tests
+  use (`Tree.of`, `Tree.evaluate`, `Condition.evaluate`).
+- A compiled true or false stays the same when any unknown facts are filled in, either way
+  (`compiled_answers_last`).
 - Compiling refuses a runbook exactly when one of its preconditions names more than 64 different
-  facts. Otherwise every fact gets a bit, and none is dropped (`Checker.compile`).
-- Packing a snapshot gives each fact's bits its truth, and changing one fact's bits leaves the others
-  alone (`Checker.pack`, `Masks.set`).
-- Packing a snapshot and checking the steps never allocate or free memory (`Checker.answer`,
-  `Circuit.check`). They use a workspace that's made beforehand. Collecting the answers to print does
-  allocate.
+  facts, and says which step does. Otherwise every fact gets a bit (`Checker.compile`).
+- Packing a snapshot and checking the steps never allocate or free memory, in `bench`
+  (`Checker.pack`, `Checker.check`, `Checker.answer`) or in `check` (`Tracker.check_next`). Making
+  room for a snapshot's changed answers beforehand does allocate, and so does printing.
+- Packing and running the circuits never panic, given a workspace of the right size (`Checker.pack`,
+  `Checker.check`, `Circuit.check`).
+
+**From the recording to the output**
+
+Each stage is proved by itself. That one's result is passed to the next is only tested.
+- A fact's column is one that has its name, and is never the labels' (`Header.for_columns`).
+- Each row that either reader takes becomes one snapshot, in which each fact has the truth in its own
+  column's cell. That includes the cells that the fast reader skips as unchanged (`take_row` in
+  recording.stet, `Scanner.take_row`).
+- In both readers an empty cell is unknown, and so is a fact with no column, in every snapshot.
+- Segments give back the truths and the labels that were written to them, in order, wherever they're
+  cut (`Writer`, `ChangeReader.next`, `LabelReader.next`).
+- `check` leaves no answer stale. After each snapshot of a segment, every step has Kleene's answer
+  for that snapshot (`Tracker.history`).
+- For each of those snapshots, the printer writes the label, and then each step's answer beside its
+  name, in order, and nothing else (`Printer.print`). This proof stops at `Printer.write_out`, which
+  passes the bytes on.
+- `bench` compares every step on every snapshot, finds just the steps that disagree, and exits with
+  0 only if there are none (`trial.run`, `bench`).
 
 ## What's only tested
-- That each step's compiled answer is the plain evaluator's, and so that a compiled true or false
-  survives filling in. It's tested on generated conditions, and `bench` compares the two on every
-  snapshot that it's given.
-- Reading the two files, including that a fact which wasn't recorded is unknown. The fast reader is
-  compared with the general one, on generated and damaged files.
-- That `check` reruns every step whose facts changed, and prints each answer beside its step. Its
-  output is compared with a plain version's.
-- Naming the step that's refused.
-- The timing, and the list of disagreements with its exit code, which is tried with a checker that's
-  wrong on purpose.
-- That nothing panics or runs out of stack. Most indexes are checked at run time.
+- Parsing a runbook, including its precedence and which name is which fact.
+- The rest of reading a recording: that every row is taken once and in order, however the file is
+  shared among the cores and the two readers; the text of the labels; and which files are refused.
+  The fast reader is compared with the general one, on generated and damaged files.
+- That `check` joins the stages up, and prints the segments in order. Its whole output is compared
+  with answers that are worked out with no reader, on generated files and on large ones.
+- The wording of messages, including the names of a refused step and of those that disagree. The
+  latter is tried with a checker that's wrong on purpose.
+- The timing.
+- That nothing else panics or runs out of stack, and that every loop ends.
+
+## What's checked as it runs
+The size of a workspace, the room for changed answers, and the indexes that aren't proved. A failure
+there would be a bug, and ends the program with 101.
