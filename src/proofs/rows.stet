@@ -106,10 +106,11 @@ proof fn commas_count_cells(
   facts: [Fact?],
   row: Row,
   truths: [Truth],
-  column: Size,
+  column: Int,
   size: Int,
 ) {
-  require row.is_whole(text, facts, truths), row.is_plain(text), column + 1 < facts.size, size > 0
+  require row.is_whole(text, facts, truths), row.is_plain(text)
+  require 0 <= column < facts.size - 1, size > 0
   require every at in row.ends[column]..row.ends[column] + size { text.get(at) != '\n' }
   decreases size
 
