@@ -39,6 +39,14 @@ expect problem_in("a: (x or y") == "1:11: expected \"and\", \"or\" or \")\""
 expect problem_in("a: x && y") == "1:6: expected \"and\", \"or\" or the end of the line"
 expect problem_in("a: x\na: y") == "2:1: there's already a step \"a\""
 
+test "a line that doesn't end in LF is refused, so that a comment can't hide the next step" {
+  line_break = each("\r", "\u{2028}")
+  expect problem_in("page: a\nwait: b # why{line_break}stop: c\n")
+    == "2:14: this line break isn't LF or CR LF"
+  expect problem_in("# Failover{line_break}page: a{line_break}")
+    == "1:11: this line break isn't LF or CR LF"
+}
+
 test "nesting stops at 1,000 levels" {
   expect problem_in("a: {"(".repeat(1000)}x{")".repeat(1000)}") == "none"
   expect problem_in("a: {"not ".repeat(1000)}x") == "none"
