@@ -1,3 +1,4 @@
+import sim
 import ./helpers { with_few_facts, written }
 import ./truth { Truth }
 
@@ -62,6 +63,36 @@ test "a condition that's written out means the same when it's read" (
   // The first step numbers the facts in order.
   runbook = parse("first: f0 and f1 and f2 and f3\nsecond: {written(condition)}")
   expect runbook.steps[1].precondition.evaluate(snapshot) == condition.evaluate(snapshot)
+}
+
+const usual_endings: List<Text> = ["\n", "\r\n", "\r\r\n", "\n\u{c}"]
+
+// The rest of what Unicode counts as the end of a line.
+const odd_endings: List<Text> = ["\r", "\u{b}", "\u{c}", "\u{85}", "\u{2028}", "\u{2029}"]
+
+test "a runbook has just the steps that its author sees, whole, or is refused" (_seed: u8) {
+  var text = "", seen = List<(Text, Text)>(), is_usual = true
+  for at in 0..Sim.below(6) {
+    text.add(sim.one_of(["", "  ", "\t"]))
+    if Sim.below(2) == 0 {
+      facts = List.filled_by(1 + Sim.below(3), fact => "f{fact}").join(" and ")
+      text.add("step {at}: {facts}")
+      seen.push(("step {at}", if facts == "f0" { facts } else { "({facts})" }))
+    }
+
+    text.add(sim.one_of(["", "", " # why", "# off: f0"]))
+    is_odd = Sim.below(6) == 0
+    text.add(sim.one_of(if is_odd { odd_endings } else { usual_endings }))
+    if is_odd { is_usual = false }
+  }
+
+  trace(text)
+  runbook = parse(text) catch InvalidLine(_) {
+    expect not is_usual
+    return
+  }
+
+  expect runbook.steps.map(step => (step.name, written(step.precondition))) == seen
 }
 
 test "a damaged runbook is read or refused, with no panic" (position: u8, new_byte: u8?) {
