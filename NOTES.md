@@ -19,6 +19,7 @@
 - A fact may be inside at most 1,000 levels of parentheses and `not`. Deeper nesting is refused, so that it can't overflow the stack.
 - Names are case-sensitive. No two steps may have the same name, and no two columns. Labels may repeat.
 - A step's name ends at the first colon, and may have a `#` anywhere but at its start. After the colon, `#` begins a comment.
+- Lines end in LF or CR LF. A runbook with another kind of line break inside a line, such as a lone CR or U+2028, is refused, even if that's in a comment.
 - `and`, `or`, `not`, `true`, `false` and `unknown` can't name a fact.
 - A fact with no column is always unknown, and gets a warning on standard error. A column that no precondition names is ignored, whatever it holds.
 - Both files are UTF-8. Blank lines, a byte-order mark and spaces around a name or a cell are ignored.

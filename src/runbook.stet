@@ -19,13 +19,11 @@ pub fn parse(text: Str) -> Runbook {
   var steps = List<Step>(), step_names = Set<Text>(), fact_names = Set<Text>()
   for index, line_text in text.trim_prefix("\u{feff}").lines() {
     line = index + 1
-    var input = scan.new(line_text, scan.Comments { line: "#" })
-    if input.skip_to_token() is none { continue }
-
-    step = parse_step(edit input, edit fact_names, line) catch scan.ParseError(e) {
+    found = parse_line(line_text, edit fact_names, line) catch scan.ParseError(e) {
       fail InvalidLine { line, column: e.column, message: e.message }
     }
 
+    step = found else continue
     if not step_names.add(step.name) {
       fail InvalidLine { line, column: 1, message: "there's already a step \"{step.name}\"" }
     }
@@ -37,6 +35,25 @@ pub fn parse(text: Str) -> Runbook {
 }
 
 pub fn Runbook.preconditions(self) -> List<Condition> { @steps.map(step => step.precondition) }
+
+// Returns none for a comment or a blank line.
+fn parse_line(text: Str, edit fact_names: Set<Text>, line: Int) -> Step? {
+  refuse_line_breaks(text)
+  var input = scan.new(text, scan.Comments { line: "#" })
+  if input.skip_to_token() is none { return none }
+  parse_step(edit input, edit fact_names, line)
+}
+
+// Some editors start a new line at these characters and some don't, so there's no telling whether
+// what follows one was meant as a step or as more of a comment.
+fn refuse_line_breaks(line_text: Str) {
+  var input = scan.new(line_text.trim_end())
+  _ = input.skip_to_token()
+  _ = input.eat_chars_while(
+    c => c is not '\r' | '\u{b}' | '\u{c}' | '\u{85}' | '\u{2028}' | '\u{2029}'
+  )
+  if not input.is_at_end() { fail input.error("this line break isn't LF or CR LF") }
+}
 
 fn parse_step(edit input: scan.Scanner, edit fact_names: Set<Text>, line: Int) -> Step {
   name = input.eat_until(':').trim()
