@@ -48,6 +48,12 @@ test "a line that doesn't end in LF is refused, so that a comment can't hide the
     == "1:11: this line break isn't LF or CR LF"
 }
 
+test "a byte-order mark or a no-break space doesn't make a comment a step, or a name new" {
+  unseen = each("\u{feff}", "\u{a0}")
+  expect parse("page: a\n{unseen}# off: b\n").steps.map(step => step.name) == ["page"]
+  expect problem_in("page: a\n{unseen}page: b\n") == "2:1: there's already a step \"page\""
+}
+
 test "nesting stops at 1,000 levels" {
   expect problem_in("a: {"(".repeat(1000)}x{")".repeat(1000)}") == "none"
   expect problem_in("a: {"not ".repeat(1000)}x") == "none"
