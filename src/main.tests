@@ -137,6 +137,10 @@ test "a name or a label can't forge a line of output" with scenarios {
     write_file("odd", "a\u{1b}[2Kb: false")
     expect run_command("check odd -", input: "t\n\"now\n  true\"\n")
       == CommandResult { stdout: "now\u{fffd}  true\n  false    a\u{fffd}[2Kb\n" }
+
+    // The fast reader takes a row only if it has a line ending.
+    expect run_command("check odd -", input: "t\n\u{a0}\u{a0}true     a{each("\n", "")}")
+      == CommandResult { stdout: "true     a\n  false    a\u{fffd}[2Kb\n" }
   })
 }
 

@@ -71,6 +71,7 @@ test "a condition that's written out means the same when it's read" (
   expect runbook.steps[1].precondition.evaluate(snapshot) == condition.evaluate(snapshot)
 }
 
+const spaces: List<Text> = ["", "  ", "\t", "\u{a0}", " \u{3000} "]
 const usual_endings: List<Text> = ["\n", "\r\n", "\r\r\n", "\n\u{c}"]
 
 // The rest of what Unicode counts as the end of a line.
@@ -79,10 +80,10 @@ const odd_endings: List<Text> = ["\r", "\u{b}", "\u{c}", "\u{85}", "\u{2028}", "
 test "a runbook has just the steps that its author sees, whole, or is refused" (_seed: u8) {
   var text = "", seen = List<(Text, Text)>(), is_usual = true
   for at in 0..Sim.below(6) {
-    text.add(sim.one_of(["", "  ", "\t"]))
+    text.add(sim.one_of(["", "", "\u{feff}"]) + sim.one_of(spaces))
     if Sim.below(2) == 0 {
       facts = List.filled_by(1 + Sim.below(3), fact => "f{fact}").join(" and ")
-      text.add("step {at}: {facts}")
+      text.add("step {at}{sim.one_of(spaces)}: {facts}")
       seen.push(("step {at}", if facts == "f0" { facts } else { "({facts})" }))
     }
 
