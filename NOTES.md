@@ -22,7 +22,7 @@
 - Lines end in LF or CR LF. A runbook with another kind of line break inside a line, such as a lone CR or U+2028, is refused, even if that's in a comment.
 - `and`, `or`, `not`, `true`, `false` and `unknown` can't name a fact.
 - A fact with no column is always unknown, and gets a warning on standard error. A column that no precondition names is ignored, whatever it holds.
-- Both files are UTF-8. Blank lines, a byte-order mark and spaces around a name or a cell are ignored.
+- Both files are UTF-8. Blank lines, a byte-order mark and spaces around a name or a cell are ignored. Around a step's name or a label, that includes Unicode's other spaces, and a runbook may have a mark at the start of any line.
 - Control characters in a name or a label are printed as U+FFFD.
 - `bench` refuses a runbook with no steps, or a file with no snapshots. `check` accepts both.
 - `bench` times each snapshot of a long recording once, and shares them out among 25 rounds. It goes over the whole of a short one in each round. Each time that it prints is the median of the rounds.

@@ -4,6 +4,7 @@
 //     09:14,false,unknown
 import csv
 import printf { replace_control_chars }
+import unicode
 import ./segment { Segment, Snapshot, Writer, truths_in }
 import ./truth { Fact, Truth }
 
@@ -88,8 +89,11 @@ fn take_row(reader: csv.Reader, header: Header, edit writer: Writer) {
     writer.set(fact, truth)
   }
 
-  writer.end_snapshot(replace_control_chars(reader.row[0].trim()))
+  writer.end_snapshot(label_for(reader.row[0]))
 }
+
+// A label is never indented or more than one line, so it can't pass for a step's answer.
+pub fn label_for(cell: Str) -> Text { replace_control_chars(unicode.trim(cell)) }
 
 fn reader_after_header(text: Str) -> csv.Reader {
   var reader = csv.named_reader(text, ',')

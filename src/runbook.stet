@@ -2,6 +2,7 @@
 //
 //     promote the replica: not primary_up and (replica_up or standby_up)
 import scan
+import unicode
 import ./condition { Condition }
 import ./truth { Fact }
 
@@ -17,7 +18,7 @@ const name_characters =
 
 pub fn parse(text: Str) -> Runbook {
   var steps = List<Step>(), step_names = Set<Text>(), fact_names = Set<Text>()
-  for index, line_text in text.trim_prefix("\u{feff}").lines() {
+  for index, line_text in text.lines() {
     line = index + 1
     found = parse_line(line_text, edit fact_names, line) catch scan.ParseError(e) {
       fail InvalidLine { line, column: e.column, message: e.message }
@@ -40,6 +41,9 @@ pub fn Runbook.preconditions(self) -> List<Condition> { @steps.map(step => step.
 fn parse_line(text: Str, edit fact_names: Set<Text>, line: Int) -> Step? {
   refuse_line_breaks(text)
   var input = scan.new(text, scan.Comments { line: "#" })
+
+  // Joining two files can leave a byte-order mark before any line.
+  _ = input.eat_chars_while(c => c.is_space() or c == '\u{feff}')
   if input.skip_to_token() is none { return none }
   parse_step(edit input, edit fact_names, line)
 }
@@ -56,7 +60,7 @@ fn refuse_line_breaks(line_text: Str) {
 }
 
 fn parse_step(edit input: scan.Scanner, edit fact_names: Set<Text>, line: Int) -> Step {
-  name = input.eat_until(':').trim()
+  name = unicode.trim(input.eat_until(':'))
   if name.is_empty() { fail input.error("expected the step's name") }
   if not input.eat(":") { fail input.error("expected \":\" and a precondition") }
 

@@ -49,7 +49,7 @@ test "a line that doesn't end in LF is refused, so that a comment can't hide the
 }
 
 test "a byte-order mark or a no-break space doesn't make a comment a step, or a name new" {
-  unseen = each("\u{feff}", "\u{a0}")
+  unseen = each("\u{feff}", "\u{a0}", "\u{c}\u{feff}")
   expect parse("page: a\n{unseen}# off: b\n").steps.map(step => step.name) == ["page"]
   expect problem_in("page: a\n{unseen}page: b\n") == "2:1: there's already a step \"page\""
 }

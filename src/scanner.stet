@@ -4,8 +4,7 @@
 // It takes only valid rows that are one whole line each, and stops at anything else. What's left
 // goes to recording.parse, which knows all of CSV and words the errors.
 import masks as bit_masks { bitmask_x32, bitmask_x64, first_set_bit }
-import printf { replace_control_chars }
-import ./recording { Header, parse_cell, spelled }
+import ./recording { Header, label_for, parse_cell, spelled }
 import ./segment { Segment, Writer, truths_in }
 import ./truth { Fact, Truth }
 
@@ -142,9 +141,7 @@ inline fn Scanner.take_row(edit self, text: [u8], start: Size) -> Size? {
   end
 }
 
-fn label_in(cell: Cell) -> Text {
-  replace_control_chars(cell.text.replace("\"\"", "\"").trim())
-}
+fn label_in(cell: Cell) -> Text { label_for(cell.text.replace("\"\"", "\"")) }
 
 // Takes the cells after the label, and returns where the next line starts.
 inline fn Scanner.take_cells(edit self, text: [u8], label_end: Size) -> Size? {
