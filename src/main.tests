@@ -115,8 +115,10 @@ test "bad input gets a message and no answers" with scenarios {
   with_tool(() => {
     write_file("typo", "page: up\nwait: up or")
     write_file("binary", [u8(0xff)])
+    write_file("latin", concat([incident, "\ncaf", [u8(0xe9)], ",true,,\n"]))
     expect run_command("check typo facts") == refusal("typo:2:12: expected a fact")
-    expect run_command("check binary facts") == refusal("binary: the text isn't UTF-8")
+    expect run_command("check binary facts") == refusal("binary:1: the text isn't UTF-8")
+    expect run_command("check book latin") == refusal("latin:4: the text isn't UTF-8")
     expect run_command("check book absent") == refusal("absent: no such file or folder")
     expect run_command("check book -", input: "{incident}\n09:20,1,,\n")
       == refusal("-:4: primary_up is \"1\", but must be true, false, unknown or empty")
