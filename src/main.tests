@@ -126,6 +126,55 @@ test "bad input gets a message and no answers" with scenarios {
   })
 }
 
+// Has `mistake` on line `line`, among good lines. Some of those are blank.
+fn with_mistake(good: fn(Int) -> Text, mistake: [u8], line: Int) -> List<u8> {
+  var bytes = List<u8>()
+  for at in 1..=line + Sim.below(3) {
+    if at == line {
+      bytes.extend(mistake)
+    } else if at == 1 or Sim.below(4) > 0 {
+      bytes.extend(good(at))
+    }
+
+    bytes.extend(sim.one_of(["\n", "\r\n"]))
+  }
+
+  bytes
+}
+
+const runbook_mistakes: List<Text> = [
+  "a", ": a", "a: b or", "a: (b", "a: b c", "step 1: a", "# a\rb: c", "# caf?", "caf?: a",
+]
+
+const row_mistakes: List<Text> = [
+  "x", "x,,,", "x,yes,", "x,,a\"b", "x,,\"a\"b", "x,,\"a", "x,,a\rb", "caf?,,", "x,,caf?",
+]
+
+// A question mark stands for a byte that isn't UTF-8.
+fn one_mistake_of(mistakes: [Text]) -> List<u8> {
+  sim.one_of(mistakes).bytes.map(byte => if byte == '?' { u8(0xe9) } else { byte })
+}
+
+test "any mistake in either file is reported with its line" (_seed: u8) with scenarios {
+  line = 2 + Sim.below(9)
+  book = with_mistake(at => "step {at}: up", one_mistake_of(runbook_mistakes), line)
+  facts = with_mistake(
+    at => if at == 1 { "t,primary_up,note" } else { "{at},true,é" },
+    one_mistake_of(row_mistakes),
+    line,
+  )
+
+  with_tool(() => {
+    write_file("bad", book)
+    of_book = run_command("check bad facts")
+    write_file("bad", facts)
+    for outcome in [of_book, run_command("check book bad")] {
+      expect outcome.stderr.starts_with("preconditions: bad:{line}:")
+      expect outcome.stdout == "" and outcome.exit_code == 2
+    }
+  })
+}
+
 test "a precondition with 65 facts is refused, and no step is answered" with scenarios {
   with_tool(() => {
     write_file("wide", "fine: up\n\nwide: {List.filled_by(65, i => "f{i}").join(" or ")}")
