@@ -4,8 +4,6 @@ import io
 import ./recording { Header, InvalidRow, Recording }
 import ./scanner { Scanned }
 
-pub data NotUtf8 {}
-
 // Small enough to stay in the cache between being read and being scanned.
 const buffer_size = 64 * 1024
 
@@ -112,5 +110,5 @@ fn parse_rest(
 ) -> Recording {
   if input.size() is some(size) { start.reserve_exact(size - input.position()) }
   while input.next() is some(chunk) { start.extend(chunk) }
-  recording.parse(start.utf8() else fail NotUtf8 {}, fact_names, capacity)
+  recording.parse(start, fact_names, capacity)
 }

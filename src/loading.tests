@@ -5,12 +5,11 @@ import ./segment { Snapshot }
 
 with Fs, Disk, FileInfo, FileControl = FakeDisk.new()
 
-type Outcome = loaded(List<Snapshot>, List<Text>) | invalid(InvalidRow) | not_utf8
+type Outcome = loaded(List<Snapshot>, List<Text>) | invalid(InvalidRow)
 
 // The plain version, which gives the whole text to the CSV reader.
 fn plain_outcome(bytes: [u8]) -> Outcome {
-  text = bytes.utf8() else return :not_utf8
-  recorded = recording.parse(text, csv_facts, 3) catch InvalidRow(e) { return :invalid(e) }
+  recorded = recording.parse(bytes, csv_facts, 3) catch InvalidRow(e) { return :invalid(e) }
   :loaded(recorded.snapshots(), recorded.missing_facts)
 }
 
@@ -19,7 +18,6 @@ fn outcome(bytes: [u8], part_size: Size) -> Outcome {
   recorded = load("facts", csv_facts, 3, part_size) catch failure {
     return match failure {
       InvalidRow(e) => :invalid(e)
-      NotUtf8(_) => :not_utf8
       io.Error(e) => panic("the fake disk failed: {e}")
     }
   }
@@ -49,7 +47,7 @@ test "odd files load as they parse" {
 
 test "bytes that aren't UTF-8 are reported before an earlier mistake" {
   expect outcome(concat(["t,f0\n1,true\n2,no\n3,true\n", [u8(0xff)], ",true\n"]), each(1, 1000))
-    == :not_utf8
+    == :invalid(InvalidRow { line: 5, message: "the text isn't UTF-8" })
 }
 
 test "a damaged file loads as it parses" (_seed: u8) {

@@ -123,7 +123,6 @@ fn read_recording(file: cli.FileOrDash, book: Runbook) -> Recording {
   recorded = loading.load(file.path(), book.fact_names, capacity, part_size) catch failure {
     fail match failure {
       io.Error(e) => unreadable(e)
-      loading.NotUtf8(_) => not_utf8(file.text())
       recording.InvalidRow(e) => BadInput { message: "{file.text()}:{e.line}: {e.message}" }
     }
   }
@@ -138,12 +137,15 @@ fn read_recording(file: cli.FileOrDash, book: Runbook) -> Recording {
 
 fn read_text(file: cli.File) -> Text {
   bytes = io.reader(file.path()).read_all() catch e { fail unreadable(e) }
-  bytes.into_text() else fail not_utf8(file.text())
+  if bytes.find_invalid_utf8() is some(offset) {
+    line = 1 + bytes[..offset].count(byte => byte == '\n')
+    fail BadInput { message: "{file.text()}:{line}: the text isn't UTF-8" }
+  }
+
+  bytes.into_text() else panic("every byte is UTF-8")
 }
 
 fn unreadable(error: io.Error) -> BadInput { BadInput { message: "{error.unquoted()}" } }
-
-fn not_utf8(name: Str) -> BadInput { BadInput { message: "{name}: the text isn't UTF-8" } }
 
 fn report(exit_code: u8, message: Str) -> u8 {
   io.report(exit_code, "preconditions: {system.unquoted_line(message)}")

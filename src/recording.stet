@@ -30,8 +30,14 @@ pub data InvalidRow { line: Int, message: Text }
 
 // Each snapshot has a truth for each of `fact_names`, in that order. Other columns are ignored.
 // A segment gets up to `capacity` snapshots.
-pub fn parse(text: Str, fact_names: Set<Text>, capacity: Size) -> Recording {
+pub fn parse(bytes: [u8], fact_names: Set<Text>, capacity: Size) -> Recording {
   claim if succeeds { result.leaves_missing_unknown(fact_names) }
+
+  text = bytes.utf8() else {
+    offset = bytes.find_invalid_utf8() else panic("some byte isn't UTF-8")
+    line = 1 + bytes[..offset].count(byte => byte == '\n')
+    fail InvalidRow { line, message: "the text isn't UTF-8" }
+  }
 
   read_rows(text, fact_names, capacity) catch csv.ParseError(e) {
     fail InvalidRow { line: e.line, message: "{e.kind.message()}" }
