@@ -126,6 +126,16 @@ test "bad input gets a message and no answers" with scenarios {
   })
 }
 
+test "a mistake is reported without reading the rest of the recording" with scenarios {
+  with_tool(() => {
+    process = start_command("check book -")
+    process.type_text("{incident}\n09:20,TRUE,,\n")
+    expect process.wait_for_exit(1m) == 2
+    expect process.stderr()
+      == refusal("-:4: primary_up is \"TRUE\", but must be true, false, unknown or empty").stderr
+  })
+}
+
 // Has `mistake` on line `line`, among good lines. Some of those are blank.
 fn with_mistake(good: fn(Int) -> Text, mistake: [u8], line: Int) -> List<u8> {
   var bytes = List<u8>()
