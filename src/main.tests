@@ -185,6 +185,22 @@ test "any mistake in either file is reported with its line" (_seed: u8) with sce
   })
 }
 
+// A reader that keeps the text until the input ends can't pass this, whichever rows lead to it.
+test "every row is read as it arrives" (_seed: u8) with scenarios {
+  var start: Text = sim.one_of(["", "\n", "\u{feff}\r\n"])
+  start.add("t,primary_up,{sim.one_of(["note", "\"a\nnote\""])}\n")
+  for _ in 0..Sim.below(4) { start.add(sim.one_of(["1,true,\n", "\n", "2,,\"a\nb\"\n"])) }
+
+  // Only the end of the input can show that a quote is never closed.
+  mistake = one_mistake_of(row_mistakes.filter(row => row != "x,,\"a"))
+  with_tool(() => {
+    process = start_command("check book -")
+    process.type_bytes(concat([start, mistake, "\n"]))
+    expect process.wait_for_exit(1m) == 2
+    expect process.stderr().starts_with("preconditions: -:{start.count("\n") + 1}: ")
+  })
+}
+
 test "a precondition with 65 facts is refused, and no step is answered" with scenarios {
   with_tool(() => {
     write_file("wide", "fine: up\n\nwide: {List.filled_by(65, i => "f{i}").join(" or ")}")
