@@ -15,7 +15,7 @@
 7. `check` prints each snapshot's own answers under its label, each beside its step. A fact only ever gets its truth from its own column.
 
 ## Other rules
-- One mistake in either file, or one refused precondition, stops the run before any answer is printed. The message gives the line.
+- One mistake in either file, or one refused precondition, stops the run before any answer is printed. The message gives the line of the first.
 - A fact may be inside at most 1,000 levels of parentheses and `not`. Deeper nesting is refused, so that it can't overflow the stack.
 - Names are case-sensitive. No two steps may have the same name, and no two columns. Labels may repeat.
 - A step's name ends at the first colon, and may have a `#` anywhere but at its start. After the colon, `#` begins a comment.

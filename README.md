@@ -64,8 +64,9 @@ These are from four cores, on recordings in which a few cells change from each r
 | 200 steps, 60 facts, 604,800 snapshots (199 MB) | 0.2 s | 1.7 s, for 4 GB | 0.6 s | 11 MB |
 
 Only the cells that changed are read and kept, and `check` runs only the groups of steps that name
-them. From a quoted cell with a line break in it, the rest of the file is held in memory and read
-several times more slowly. So is a whole file that begins with a blank line.
+them. From a quoted cell with a line break in it, the rest of the file is read on one core, about
+six times more slowly. So is a whole file that begins with a blank line. A row is held in memory
+while it's read, so a quote that's never closed holds all that follows it.
 
 Both commands use every core, unless `STET_CORES` gives fewer. Busy cores slow each other, so set it
 to 1 for the steadiest times from `bench`.

@@ -101,14 +101,13 @@ fn read_first_line(edit input: io.Reader) -> List<u8> {
   line
 }
 
-// Parses `start` followed by the rest of the input, all in memory. Usually that's just the header.
+// Parses `start` followed by the rest of the input. Usually that's just the header.
 fn parse_rest(
   take start: List<u8>,
   take input: io.Reader,
   fact_names: Set<Text>,
   capacity: Size,
 ) -> Recording {
-  if input.size() is some(size) { start.reserve_exact(size - input.position()) }
-  while input.next() is some(chunk) { start.extend(chunk) }
-  recording.parse(start, fact_names, capacity)
+  var unread: List<u8>? = start
+  recording.read(fact_names, capacity, () => unread.take() else input.next())
 }

@@ -45,9 +45,24 @@ test "odd files load as they parse" {
   expect outcome(text, each(1, 9, 1000)) == plain_outcome(text)
 }
 
-test "bytes that aren't UTF-8 are reported before an earlier mistake" {
-  expect outcome(concat(["t,f0\n1,true\n2,no\n3,true\n", [u8(0xff)], ",true\n"]), each(1, 1000))
-    == :invalid(InvalidRow { line: 5, message: "the text isn't UTF-8" })
+test "the first mistake is the one that's reported" {
+  (misspelled, not_utf8) = (concat(["2,no\n"]), concat([[u8(0xff)], ",true\n"]))
+  part_size = each(1, 1000)
+  expect outcome(concat(["t,f0\n1,true\n", misspelled, "3,true\n", not_utf8]), part_size)
+    == :invalid(InvalidRow {
+      line: 3,
+      message: "f0 is \"no\", but must be true, false, unknown or empty",
+    })
+
+  expect outcome(concat(["t,f0\n1,true\n", not_utf8, "3,true\n", misspelled]), part_size)
+    == :invalid(InvalidRow { line: 3, message: "the text isn't UTF-8" })
+}
+
+test "a row may be longer than any buffer, for either reader" {
+  label = "x".repeat(3 << 19)
+  :loaded(snapshots, _) =
+    outcome("{each("", "\n")}t,f0\n{label},true\n", 1 << 20) else panic("it's valid")
+  expect snapshots.map(snapshot => (snapshot.label == label, snapshot.truths[0])) == [(true, :yes)]
 }
 
 test "a damaged file loads as it parses" (_seed: u8) {

@@ -4,6 +4,8 @@
 //     09:14,false,unknown
 import csv
 import printf { replace_control_chars }
+import streams
+import system
 import unicode
 import ./segment { Segment, Snapshot, Writer, truths_in }
 import ./truth { Fact, Truth }
@@ -28,30 +30,31 @@ pub spec fn Recording.leaves_missing_unknown(self, fact_names: Set<Text>) -> Boo
 
 pub data InvalidRow { line: Int, message: Text }
 
-// Each snapshot has a truth for each of `fact_names`, in that order. Other columns are ignored.
-// A segment gets up to `capacity` snapshots.
-pub fn parse(bytes: [u8], fact_names: Set<Text>, capacity: Size) -> Recording {
-  claim if succeeds { result.leaves_missing_unknown(fact_names) }
-
-  text = bytes.utf8() else {
-    offset = bytes.find_invalid_utf8() else panic("some byte isn't UTF-8")
-    line = 1 + bytes[..offset].count(byte => byte == '\n')
-    fail InvalidRow { line, message: "the text isn't UTF-8" }
-  }
-
-  read_rows(text, fact_names, capacity) catch csv.ParseError(e) {
-    fail InvalidRow { line: e.line, message: "{e.kind.message()}" }
-  }
+// Reads a recording that's all in memory, as the tests have them.
+pub fn parse(text: [u8], fact_names: Set<Text>, capacity: Size) -> Recording {
+  var left: List<u8>? = text.list()
+  read(fact_names, capacity, () => left.take())
 }
 
-fn read_rows(text: Str, fact_names: Set<Text>, capacity: Size) -> Recording {
+// Each snapshot has a truth for each of `fact_names`, in that order. Other columns are ignored.
+// A segment gets up to `capacity` snapshots. `source` gives the text a piece at a time, and then
+// none. Only one row of it is kept.
+pub fn read<E>(
+  fact_names: Set<Text>,
+  capacity: Size,
+  source: fn() -> List<u8>? fails E,
+) -> Recording fails E | InvalidRow {
   claim if succeeds { result.leaves_missing_unknown(fact_names) }
 
-  var reader = reader_after_header(text)
-  header = Header.for_columns(reader.names, fact_names)
+  var lines = streams.LineReader.new(system.no_limit), reader = csv_reader()
+  names = if next_row(edit reader, edit lines, source) { names_in(reader) } else { [] }
+  header = Header.for_columns(names, fact_names)
 
   var writer = Writer.new(fact_names.size, capacity)
-  while reader.next() { take_row(reader, header, edit writer) }
+  while next_row(edit reader, edit lines, source) {
+    if reader.row.size != names.size { fail invalid(reader.line, :wrong_cell_count) }
+    take_row(reader, names, header, edit writer)
+  }
 
   var missing_facts = List<Text>()
   for fact in 0..fact_names.size {
@@ -72,7 +75,7 @@ fn read_rows(text: Str, fact_names: Set<Text>, capacity: Size) -> Recording {
 }
 
 // Writes the row that `reader` is at. Each fact gets the truth in its own column's cell.
-fn take_row(reader: csv.Reader, header: Header, edit writer: Writer) {
+fn take_row(reader: csv.LineReader, names: [Text], header: Header, edit writer: Writer) {
   proved require header.leaves_rest_unknown(writer)
   claim header.leaves_rest_unknown(writer)
   claim if succeeds {
@@ -89,7 +92,7 @@ fn take_row(reader: csv.Reader, header: Header, edit writer: Writer) {
     cell = reader.row[column].trim()
     truth = parse_cell(cell) else fail InvalidRow {
       line: reader.line,
-      message: "{reader.names[column]} is \"{cell}\", but must be true, false, unknown or empty",
+      message: "{names[column]} is \"{cell}\", but must be true, false, unknown or empty",
     }
 
     writer.set(fact, truth)
@@ -101,10 +104,37 @@ fn take_row(reader: csv.Reader, header: Header, edit writer: Writer) {
 // A label is never indented or more than one line, so it can't pass for a step's answer.
 pub fn label_for(cell: Str) -> Text { replace_control_chars(unicode.trim(cell)) }
 
-fn reader_after_header(text: Str) -> csv.Reader {
-  var reader = csv.named_reader(text, ',')
-  reader.rename_columns(name => name.trim())
-  reader
+fn csv_reader() -> csv.LineReader {
+  csv.line_reader_with(csv.Options { max_row_bytes: system.no_limit })
+}
+
+// Moves `reader` on to the next row, or returns false if there are no more.
+fn next_row<E>(
+  edit reader: csv.LineReader,
+  edit lines: streams.LineReader,
+  source: fn() -> List<u8>? fails E,
+) -> Bool fails E | InvalidRow {
+  loop {
+    has_line = lines.next(source) catch streams.LineTooLong(_) { panic("lines have no limit") }
+    match if has_line { reader.add_line(lines.line_with_ending()) } else { reader.end() } {
+      :row => return true
+      :invalid(kind) => fail invalid(reader.error_line(), kind)
+      :need_input => if not has_line { return false }
+    }
+  }
+}
+
+// The names of the columns, from the row that `reader` is at. Only an empty one may repeat.
+fn names_in(reader: csv.LineReader) -> List<Text> {
+  names: List<Text> = reader.row.map(name => name.trim())
+  given = names.filter(name => not name.is_empty())
+  if Set.of(given).size < given.size { fail invalid(reader.line, :duplicate_column) }
+  names
+}
+
+fn invalid(line: Int, kind: csv.ErrorKind) -> InvalidRow {
+  message = if kind == :invalid_utf8 { "the text isn't UTF-8" } else { "{kind.message()}" }
+  InvalidRow { line, message }
 }
 
 // The fact that each column holds, if it's one of the runbook's, and the column of each fact.
@@ -130,10 +160,10 @@ pub spec fn Header.leaves_rest_unknown(self, writer: Writer) -> Bool {
 
 // Returns none unless this line is a valid header, and all of it.
 pub fn Header.of(line: [u8], fact_names: Set<Text>) -> Header? {
-  text = try line.utf8()
-  reader = reader_after_header(text) catch csv.ParseError(_) { return none }
-  if reader.names.is_empty() { return none }
-  Header.for_columns(reader.names, fact_names)
+  var reader = csv_reader()
+  if reader.add_line(line) is not :row { return none }
+  names = names_in(reader) catch InvalidRow(_) { return none }
+  Header.for_columns(names, fact_names)
 }
 
 fn Header.for_columns(names: [Text], fact_names: Set<Text>) -> Header {
