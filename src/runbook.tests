@@ -102,6 +102,25 @@ test "a runbook has just the steps that its author sees, whole, or is refused" (
   expect runbook.steps.map(step => (step.name, written(step.precondition))) == seen
 }
 
+// How `written` shows these parts once they've been read.
+fn grouped(parts: [Text], operator: Str) -> Text {
+  if parts.size == 1 { parts[0] } else { "({parts.join(" {operator} ")})" }
+}
+
+// The masks' limit is the compiler's to enforce, which it can't do for a fact that it never gets.
+test "every fact of a long precondition is read, in its place" (_seed: u8) {
+  var fact = -1
+  groups: List<List<Text>> = List.filled_by(sim.one_of([1, 2, 65]), _ => {
+    List.filled_by(sim.one_of([1, 1, 2, 3, 65, 130]), _ => {
+      fact += 1
+      "{sim.one_of(["", "not "])}f{fact}"
+    })
+  })
+
+  expect reading_of(groups.map(parts => parts.join(" and ")).join(" or "))
+    == grouped(groups.map(parts => grouped(parts, "and")), "or")
+}
+
 test "a damaged runbook is read or refused, with no panic" (position: u8, new_byte: u8?) {
   var bytes = copy "# é\nstep: not (a or true) and b # why\nnext: a\n".bytes
   at = Int(position) % bytes.size
