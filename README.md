@@ -17,8 +17,8 @@ are known and one for their values, and can time that against a plain tree-walki
       unknown  promote a replica
 
 `bench` prints the times and the speedup, and lists any step whose two answers disagree. This is
-from a generated runbook. The example gains next to nothing, since the compiled form runs 64 tests
-at a time and it has only a few.
+from a generated runbook. The example gains nothing, since the compiled form runs 64 tests at a
+time and it has only a few.
 
     200 steps, 60 facts, 604,800 snapshots
 
@@ -30,11 +30,12 @@ at a time and it has only a few.
     No step's answers disagree.
 
 `compiled` starts from masks that are ready. `with packing` also counts filling them in, which costs
-more in a runbook with over 64 facts, as that needs several pairs. Neither counts reading the files
-or compiling. Both evaluators answer every step of every snapshot afresh.
+more in a runbook with over 64 facts, as that needs several pairs. Neither counts reading the files,
+compiling, or turning the compiled answers from bits into a list. Both evaluators answer every step
+of every snapshot afresh.
 
-The exit code is 1 if answers disagree, 2 for bad input and 3 if output was lost. Otherwise it's 0,
-whatever the answers are.
+The exit code is 1 if answers disagree, 2 for bad input, 3 if output was lost and 141 if its reader
+went away, as with `| head`. Otherwise it's 0, whatever the answers are.
 
 ## Input
 A **runbook** has a line for each step: its name, a colon and its precondition.
@@ -104,16 +105,16 @@ Each stage is proved by itself. That one's result is passed to the next is only 
 - `check` leaves no answer stale. After each snapshot of a segment, every step has Kleene's answer
   for that snapshot (`Tracker.history`).
 - For each of those snapshots, the printer writes the label, and then each step's answer beside its
-  name, in order, and nothing else (`Printer.print`). This proof stops at `Printer.write_out`, which
-  passes the bytes on.
+  name, in order (`Printer.print`). That those bytes reach the output, and no others do, is only
+  tested.
 - `bench` compares every step on every snapshot, finds just the steps that disagree, and exits with
   0 only if there are none (`trial.run`, `bench`).
 
 ## What's only tested
-- Parsing a runbook, including its precedence and which name is which fact.
+- Parsing a runbook: that no step or fact is lost, its precedence, and which name is which fact.
 - The rest of reading a recording: that every row is taken once and in order, however the file is
-  shared among the cores and the two readers; the text of the labels; and which files are refused.
-  The fast reader is compared with the general one, on generated and damaged files.
+  shared among the cores and the two readers; the text of the labels; and which files are refused,
+  at which line. The fast reader is compared with the general one, on generated and damaged files.
 - That `check` joins the stages up, and prints the segments in order. Its whole output is compared
   with answers that are worked out with no reader, on generated files and on large ones.
 - The wording of messages, including the names of a refused step and of those that disagree. The
