@@ -1,12 +1,7 @@
 # Notes
 
 ## Open questions
-- **Is the limit on facts for a precondition or for a runbook?** SPEC.md says a precondition, so one may name 64 different facts, and a runbook may name any number.
-- **Is `a or not a` true while `a` is unknown?** Here it's unknown, as in Kleene's logic and SQL. SPEC.md asks that a definite answer survives filling in, and not that every answer which would survive is definite.
-- **Must `bench` time every snapshot?** Here it does, and that's most of its running time. SPEC.md says only "over recorded fact snapshots", so a sample might do for the times.
 - **Should a `#` be stricter?** As it is, two slips shorten a precondition, and can make it true. `up: disk#2 and fenced` is read as `up: disk`. And a wrapped line such as `and fenced  # owner: dba` is read as a step of its own, named `and fenced  # owner`. The only warning is for a fact with no column. The alternative is to refuse a `#` that touches a fact's name or is in a step's name, which rules out `page #ops`.
-- **May a recording's last row have no line ending?** Here it may, as CSV allows. So if a file is cut off just after that row's last comma, the last fact is read as unknown, with no warning.
-- **Should a row's length be limited?** It isn't, since SPEC.md gives no limit. So a quote that's never closed holds the rest of the recording in memory before it's refused. Two stray quotes in a column of notes are valid CSV, and make one cell of the rows between them.
 
 ## Rules that must always hold
 1. The compiled check gives every step the answer that the plain evaluator does, whichever facts are true, false or unknown.
@@ -19,6 +14,8 @@
 
 ## Other rules
 - One mistake in either file, or one refused precondition, stops the run before any answer is printed. The message gives the line of the first.
+- The limit of 64 different facts is for a precondition. A runbook may name any number.
+- `a or not a` is unknown while `a` is, as in Kleene's logic and SQL.
 - A fact may be inside at most 1,000 levels of parentheses and `not`. Deeper nesting is refused, so that it can't overflow the stack.
 - Names are case-sensitive. No two steps may have the same name, and no two columns, unless it's empty. Labels may repeat.
 - A step's name ends at the first colon, and may have a `#` anywhere but at its start. After the colon, `#` begins a comment.
@@ -27,7 +24,9 @@
 - A fact with no column is always unknown, and gets a warning on standard error. A column that no precondition names is ignored, but still has to be valid CSV.
 - Both files are UTF-8. Blank lines, a byte-order mark and spaces around a name or a cell are ignored. Around a step's name or a label, that includes Unicode's other spaces, and a runbook may have a mark at the start of any line.
 - In a recording, a line with only spaces is a row, and spaces outside a cell's quotes are refused.
+- A recording's last row may have no line ending.
+- A row's length isn't limited, and a quoted cell may span lines.
 - Control characters in a name or a label are printed as U+FFFD.
 - `bench` refuses a runbook with no steps, or a file with no snapshots. `check` accepts both.
-- `bench` times each snapshot of a long recording once, and shares them out among 25 rounds. It goes over the whole of a short one in each round. Each time that it prints is the median of the rounds.
+- `bench` compares and times every snapshot. It times each snapshot of a long recording once, and shares them out among 25 rounds. It goes over the whole of a short one in each round. Each time that it prints is the median of the rounds.
 - A speedup is the ratio of the two median times. `bench` says when it's within the noise, and gives none if a time is too short to measure.

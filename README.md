@@ -56,6 +56,12 @@ and the others are facts, each `true`, `false` or `unknown`. An empty cell is un
     time,primary_fenced,east_caught_up,west_caught_up
     09:20,true,false,
 
+The last row may have no line ending. So a file that's cut off just after that row's last comma
+gives an unknown for the last column, with no warning.
+
+A row may be of any length, and a quoted cell may span lines. So two stray quotes, as in a column of
+notes, can make one cell of the rows between them, and those rows get no answers of their own.
+
 ## Speed
 These are from four cores, on recordings in which a few cells change from each row to the next.
 

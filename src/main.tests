@@ -52,6 +52,16 @@ test "a fact with no column is unknown, and gets a warning" with scenarios {
   })
 }
 
+test "a fact that's cut off is unknown, and so is that fact or its opposite" with scenarios {
+  with_tool(() => {
+    write_file("book", "either: fenced or not fenced\nup: disk\n")
+    write_file("facts", "time,disk,fenced\n09:00,true,false\n09:01,true,")
+    expect run_command("check book facts") == CommandResult {
+      stdout: "09:00\n  true     either\n  true     up\n09:01\n  unknown  either\n  true     up\n",
+    }
+  })
+}
+
 // Forty steps name enough of these facts to need two pairs of masks.
 const fact_count = 90
 

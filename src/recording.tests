@@ -23,6 +23,11 @@ test "the labels are never read as a fact" {
   expect recording.missing_facts == ["a"] and recording.snapshots()[0].truths == [:unknown, :yes]
 }
 
+test "two stray quotes make one cell of the rows between them" {
+  recording = read_a_and_b("t,a,note,b\n1,true,\"x,true\n2,false,,true\n3,false,5\",false\n")
+  expect recording.snapshots() == [Snapshot { label: "1", truths: [:yes, :no] }]
+}
+
 expect read_a_and_b("").snapshots() == []
 
 expect problem_in("t,a\n1,true\n2,yes")
