@@ -136,6 +136,34 @@ test "bad input gets a message and no answers" with scenarios {
   })
 }
 
+const disk_not_fenced = "time,disk,fenced\n09:00,true,false\n"
+
+test "a # with no space on one side is refused, and doesn't cut a step short" with scenarios {
+  (book, place) = each(
+    ("up: disk#2 and fenced\n", "1:9"),
+    ("fine: disk\n\nup: disk #2 and fenced\n", "3:10"),
+    ("fine: disk\nup: (disk or fenced)# note\n", "2:21"),
+  )
+
+  with_tool(() => {
+    write_file("book", book)
+    expect run_command("{each("check", "bench")} book -", input: disk_not_fenced)
+      == refusal("book:{place}: a comment needs a space on each side of its \"#\"")
+  })
+}
+
+test "a # with space around it begins a comment, as does one that begins a line" with scenarios {
+  book = "#off: fenced\none: disk # see #12: and fenced\ntwo: disk and fenced\t#\tnote\n"
+    + "three: not fenced #\r\nfour: disk # 2 and fenced\n"
+
+  with_tool(() => {
+    write_file("book", book)
+    expect run_command("check book -", input: disk_not_fenced) == CommandResult {
+      stdout: "09:00\n  true     one\n  false    two\n  true     three\n  true     four\n",
+    }
+  })
+}
+
 test "a mistake is reported without reading the rest of the recording" with scenarios {
   with_tool(() => {
     process = start_command("check book -")
