@@ -121,6 +121,71 @@ test "every fact of a long precondition is read, in its place" (_seed: u8) {
     == grouped(groups.map(parts => grouped(parts, "and")), "or")
 }
 
+// The words of a valid precondition, which names each fact once.
+fn any_words() -> List<Text> {
+  var words = List<Text>(), open_count = 0
+  for fact in 0..1 + Sim.below(4) {
+    if fact > 0 { words.push(sim.one_of(["and", "or"])) }
+    while Sim.below(4) == 0 {
+      words.push(sim.one_of(["not", "("]))
+      if words.last() == "(" { open_count += 1 }
+    }
+
+    words.push("f{fact}")
+    while open_count > 0 and Sim.below(2) == 0 {
+      words.push(")")
+      open_count -= 1
+    }
+  }
+
+  words.grow_by(open_count, ")")
+  words
+}
+
+// Puts a mark or two anywhere in the text, even inside a word. Most of them are a `#`.
+fn with_marks(take text: Text) -> Text {
+  var places = List.filled_by(1 + Sim.below(2), _ => Sim.below(text.size + 1))
+  places.sort()
+  for at in places.reversed() {
+    mark = sim.one_of(["#", "#", "#", "#", "##", "#2", ";", "//", ":"])
+    text.insert(at, "{sim.one_of(spaces)}{mark}{sim.one_of(spaces)}")
+  }
+
+  text
+}
+
+// Returns a step's line, and what's between its colon and any `#` that has space around it.
+fn any_marked_step() -> (Text, Text) {
+  rest = with_marks(" {any_words().join(" ")}")
+  padded = "{rest.replace("\t", " ")} "
+  name = sim.one_of(["up", "page #ops", "page # 2"])
+  ("{name}:{rest}{sim.one_of(usual_endings)}", padded.cut_text(" # ").0)
+}
+
+test "every fact after the colon is read, unless a # with space around it comes first" (_seed: u8) {
+  for _ in 0..50 {
+    (line, meant) = any_marked_step()
+    runbook = parse(line) catch InvalidLine(_) { continue }
+    facts = runbook.steps[0].precondition.facts().keys()
+    words = meant.split_in(ascii_set(" ()")).map(word => copy word)
+    expect facts.map(fact => runbook.fact_names.keys()[fact])
+      == words.filter(word => word is not "" | "and" | "or" | "not")
+  }
+}
+
+test "a # with space around it ends the precondition, and any other is refused" (_seed: u8) {
+  for _ in 0..50 {
+    (line, meant) = any_marked_step()
+    if meant.has('#') {
+      expect problem_in(line).ends_with("a comment needs a space on each side of its \"#\"")
+    } else if problem_in("up:{meant}") == "none" {
+      expect written(parse(line).steps[0].precondition) == reading_of(meant)
+    } else {
+      expect parse(line) fails InvalidLine { line: 1, .. }
+    }
+  }
+}
+
 test "a damaged runbook is read or refused, with no panic" (position: u8, new_byte: u8?) {
   var bytes = copy "# é\nstep: not (a or true) and b # why\nnext: a\n".bytes
   at = Int(position) % bytes.size
