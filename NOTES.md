@@ -11,6 +11,7 @@
 5. A fact that nobody recorded is unknown, and is never taken for true or false.
 6. If the two evaluators ever disagree, the benchmark names the step and doesn't exit with 0.
 7. `check` prints each snapshot's own answers under its label, each beside its step. A fact only ever gets its truth from its own column.
+8. In a runbook that's accepted, every fact after a step's colon is part of its precondition, unless a `#` with space around it comes first.
 
 ## Other rules
 - One mistake in either file, or one refused precondition, stops the run before any answer is printed. The message gives the line of the first.
@@ -18,7 +19,7 @@
 - `a or not a` is unknown while `a` is, as in Kleene's logic and SQL.
 - A fact may be inside at most 1,000 levels of parentheses and `not`. Deeper nesting is refused, so that it can't overflow the stack.
 - Names are case-sensitive. No two steps may have the same name, and no two columns, unless it's empty. Labels may repeat.
-- A step's name ends at the first colon, and may have a `#` anywhere but at its start. After the colon, `#` begins a comment.
+- A step's name ends at the first colon, and may have a `#` anywhere but at its start. After the colon, the first `#` begins a comment if it has a space or a tab before it, and a space, a tab or the end of the line after it. Otherwise it's refused. No other kind of space will do, and any CRs that end the line count as its end.
 - Lines end in LF or CR LF. A runbook with another kind of line break inside a line, such as a lone CR or U+2028, is refused, even if that's in a comment.
 - `and`, `or`, `not`, `true`, `false` and `unknown` can't name a fact.
 - A fact with no column is always unknown, and gets a warning on standard error. A column that no precondition names is ignored, but still has to be valid CSV.

@@ -47,6 +47,12 @@ A precondition is made of facts, `true`, `false`, `not`, `and`, `or` and parenth
 tightest, and then `and`. A fact's name has ASCII letters, digits, `_`, `-` and `.`. One precondition
 may name 64 different facts, and a runbook any number.
 
+A line that begins with `#` is a comment, whatever follows. After a step's colon, the first `#`
+begins a comment only if it has a space or a tab before it, and a space, a tab or the end of the
+line after it. Otherwise the runbook is refused, as it is for `up: disk#2 and fenced` and
+`up: disk #2 and fenced`. Later `#`s in a comment don't matter. That can't catch every slip:
+`up: disk # 2 and fenced` is `up: disk` with a comment.
+
 The logic is Kleene's: `false and unknown` is false, `true or unknown` is true, and any other `and`,
 `or` or `not` of an unknown is unknown.
 

@@ -63,6 +63,7 @@ fn parse_step(edit input: scan.Scanner, edit fact_names: Set<Text>, line: Int) -
   name = unicode.trim(input.eat_until(':'))
   if name.is_empty() { fail input.error("expected the step's name") }
   if not input.eat(":") { fail input.error("expected \":\" and a precondition") }
+  refuse_unspaced_comment(input)
 
   precondition = parse_or(edit input, edit fact_names) catch TooDeep {} {
     fail input.error("the precondition is nested too deeply")
@@ -73,6 +74,16 @@ fn parse_step(edit input: scan.Scanner, edit fact_names: Set<Text>, line: Int) -
   }
 
   Step { name, line, precondition }
+}
+
+// The scanner takes any `#` for a comment, which would make `disk#2 and fenced` just `disk`.
+fn refuse_unspaced_comment(input: scan.Scanner) {
+  (before, some(after)) = input.rest.trim_end_chars("\r").cut('#') else return
+  is_spaced = before.bytes.last() is some(' ' | '\t') and after.get(0) is none | some(' ' | '\t')
+  if not is_spaced {
+    at = input.offset() + before.size
+    fail input.error_at(at, "a comment needs a space on each side of its \"#\"")
+  }
 }
 
 fn parse_or(edit input: scan.Scanner, edit fact_names: Set<Text>) -> Condition {

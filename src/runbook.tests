@@ -78,16 +78,20 @@ const usual_endings: List<Text> = ["\n", "\r\n", "\r\r\n", "\n\u{c}"]
 const odd_endings: List<Text> = ["\r", "\u{b}", "\u{c}", "\u{85}", "\u{2028}", "\u{2029}"]
 
 test "a runbook has just the steps that its author sees, whole, or is refused" (_seed: u8) {
-  var text = "", seen = List<(Text, Text)>(), is_usual = true
+  var text = "", seen = List<(Text, Text)>(), is_usual = true, has_unspaced_comment = false
   for at in 0..Sim.below(6) {
     text.add(sim.one_of(["", "", "\u{feff}"]) + sim.one_of(spaces))
-    if Sim.below(2) == 0 {
+    has_step = Sim.below(2) == 0
+    if has_step {
       facts = List.filled_by(1 + Sim.below(3), fact => "f{fact}").join(" and ")
       text.add("step {at}{sim.one_of(spaces)}: {facts}")
       seen.push(("step {at}", if facts == "f0" { facts } else { "({facts})" }))
     }
 
-    text.add(sim.one_of(["", "", " # why", "# off: f0"]))
+    comment = sim.one_of(["", "", " # why", " # off: f0", "# off: f0"])
+    text.add(comment)
+    if has_step and comment.starts_with("#") { has_unspaced_comment = true }
+
     is_odd = Sim.below(6) == 0
     text.add(sim.one_of(if is_odd { odd_endings } else { usual_endings }))
     if is_odd { is_usual = false }
@@ -95,10 +99,11 @@ test "a runbook has just the steps that its author sees, whole, or is refused" (
 
   trace(text)
   runbook = parse(text) catch InvalidLine(_) {
-    expect not is_usual
+    expect not is_usual or has_unspaced_comment
     return
   }
 
+  expect not has_unspaced_comment
   expect runbook.steps.map(step => (step.name, written(step.precondition))) == seen
 }
 
