@@ -164,6 +164,33 @@ test "a # with space around it begins a comment, as does one that begins a line"
   })
 }
 
+test "a wrapped precondition is refused, even if a comment gives it a colon" with scenarios {
+  (book, place) = each(
+    ("promote: caught_up\n  and fenced  # owner: dba\n", "2:3"),
+    ("wait: fenced  # first\r\n# between\r\nor(caught_up)#owner: dba\r\n", "3:1"),
+  )
+
+  with_tool(() => {
+    write_file("book", book)
+    write_file("facts", "time,caught_up,fenced,dba\n09:00,true,false,true\n")
+    expect run_command("{each("check", "bench")} book facts")
+      == refusal("book:{place}: a precondition must be on one line")
+  })
+}
+
+test "a step's name may have a #, or begin with and or or" with scenarios {
+  book = "page #ops: disk\nand then restart: fenced # owner: dba\n"
+    + "order disk #2: not fenced\nor-else #3: disk and fenced\n"
+
+  answers = "09:00\n  true     page #ops\n  false    and then restart\n"
+    + "  true     order disk #2\n  false    or-else #3\n"
+
+  with_tool(() => {
+    write_file("book", book)
+    expect run_command("check book -", input: disk_not_fenced) == CommandResult { stdout: answers }
+  })
+}
+
 test "a mistake is reported without reading the rest of the recording" with scenarios {
   with_tool(() => {
     process = start_command("check book -")
