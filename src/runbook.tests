@@ -191,6 +191,36 @@ test "a # with space around it ends the precondition, and any other is refused" 
   }
 }
 
+// A parenthesis needs no space beside it.
+fn any_spacing_of(words: [Text]) -> Text {
+  var text = ""
+  for word in words {
+    may_touch = text.is_empty() or word is "(" | ")" or text.bytes.last() is some('(' | ')')
+    text.add(if may_touch and Sim.below(2) == 0 { word } else { sim.one_of([" ", "\t"]) + word })
+  }
+
+  text
+}
+
+fn any_comment() -> Text {
+  if Sim.below(4) == 0 { return "" }
+  body = sim.one_of(["", "why", "owner: dba", ": f0", "see #12: f0 or f1", "owner: dba # 2"])
+  "{sim.one_of(spaces)}#{sim.one_of(spaces)}{body}"
+}
+
+test "a precondition that's broken between any two words is refused" (_seed: u8) {
+  words = any_words()
+  expect problem_in("up:{any_spacing_of(words)}") == "none"
+  for at in 0..words.size {
+    var text = "up:{any_spacing_of(words[..at])}{any_comment()}{sim.one_of(usual_endings)}"
+    if Sim.below(4) == 0 { text.add("{any_comment()}\n") }
+    text.add(sim.one_of(["", "", "\u{feff}"]) + sim.one_of(spaces))
+    text.add("{any_spacing_of(words[at..])}{any_comment()}{sim.one_of(["", "\n", "\r\n"])}")
+    trace(text)
+    expect parse(text) fails InvalidLine { .. }
+  }
+}
+
 test "a damaged runbook is read or refused, with no panic" (position: u8, new_byte: u8?) {
   var bytes = copy "# é\nstep: not (a or true) and b # why\nnext: a\n".bytes
   at = Int(position) % bytes.size
