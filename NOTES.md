@@ -1,7 +1,7 @@
 # Notes
 
 ## Open questions
-- **Should a `#` be stricter?** As it is, two slips shorten a precondition, and can make it true. `up: disk#2 and fenced` is read as `up: disk`. And a wrapped line such as `and fenced  # owner: dba` is read as a step of its own, named `and fenced  # owner`. The only warning is for a fact with no column. The alternative is to refuse a `#` that touches a fact's name or is in a step's name, which rules out `page #ops`.
+- **Should a wrapped line that has a second slip be refused too?** Only `and` and `or` mark a line as wrapped, and only `#` a comment. So `AND fenced  # owner: dba` and `and fenced  // owner: dba` are steps of their own, and the step above is read without `fenced`. Neither would be valid on one line, and refusing them would rule out names that are legal today.
 
 ## Rules that must always hold
 1. The compiled check gives every step the answer that the plain evaluator does, whichever facts are true, false or unknown.
@@ -12,6 +12,7 @@
 6. If the two evaluators ever disagree, the benchmark names the step and doesn't exit with 0.
 7. `check` prints each snapshot's own answers under its label, each beside its step. A fact only ever gets its truth from its own column.
 8. In a runbook that's accepted, every fact after a step's colon is part of its precondition, unless a `#` with space around it comes first.
+9. A precondition that's broken across two lines, between its words, is always refused, whatever comments either line has. It's never read as a shorter one.
 
 ## Other rules
 - One mistake in either file, or one refused precondition, stops the run before any answer is printed. The message gives the line of the first.
@@ -19,7 +20,8 @@
 - `a or not a` is unknown while `a` is, as in Kleene's logic and SQL.
 - A fact may be inside at most 1,000 levels of parentheses and `not`. Deeper nesting is refused, so that it can't overflow the stack.
 - Names are case-sensitive. No two steps may have the same name, and no two columns, unless it's empty. Labels may repeat.
-- A step's name ends at the first colon, and may have a `#` anywhere but at its start. After the colon, the first `#` begins a comment if it has a space or a tab before it, and a space, a tab or the end of the line after it. Otherwise it's refused. No other kind of space will do, and any CRs that end the line count as its end.
+- A step's name ends at the first colon, and may have a `#` anywhere but at its start, unless its first word is `and` or `or`. Then it's refused as a wrapped precondition. A word ends where a fact's name would.
+- After a step's colon, the first `#` begins a comment if it has a space or a tab before it, and a space, a tab or the end of the line after it. Otherwise it's refused. No other kind of space will do, and any CRs that end the line count as its end.
 - Lines end in LF or CR LF. A runbook with another kind of line break inside a line, such as a lone CR or U+2028, is refused, even if that's in a comment.
 - `and`, `or`, `not`, `true`, `false` and `unknown` can't name a fact.
 - A fact with no column is always unknown, and gets a warning on standard error. A column that no precondition names is ignored, but still has to be valid CSV.

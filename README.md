@@ -53,6 +53,11 @@ line after it. Otherwise the runbook is refused, as it is for `up: disk#2 and fe
 `up: disk #2 and fenced`. Later `#`s in a comment don't matter. That can't catch every slip:
 `up: disk # 2 and fenced` is `up: disk` with a comment.
 
+A precondition must be on one line. So a line is refused if its first word is `and` or `or` and it
+has a `#` before its first colon, as `and fenced  # owner: dba` does, whether or not it's indented.
+A word ends where a fact's name would, so `or(x)` begins with `or`, and `order` and `or-else` don't.
+Other names are legal, such as `page #ops` and `and then restart`.
+
 The logic is Kleene's: `false and unknown` is false, `true or unknown` is true, and any other `and`,
 `or` or `not` of an unknown is unknown.
 
@@ -123,7 +128,8 @@ Each stage is proved by itself. That one's result is passed to the next is only 
   0 only if there are none (`trial.run`, `bench`).
 
 ## What's only tested
-- Parsing a runbook: that no step or fact is lost, its precedence, and which name is which fact.
+- Parsing a runbook: that no step or fact is lost, its precedence, and which name is which fact. That
+  includes refusing a `#` without its spaces, and a precondition that's broken across lines.
 - The rest of reading a recording: that every row is taken once and in order, however the file is
   shared among the cores and the two readers; the text of the labels; and which files are refused,
   at which line. The fast reader is compared with the general one, on generated and damaged files.

@@ -60,9 +60,14 @@ fn refuse_line_breaks(line_text: Str) {
 }
 
 fn parse_step(edit input: scan.Scanner, edit fact_names: Set<Text>, line: Int) -> Step {
+  start = input.offset()
   name = unicode.trim(input.eat_until(':'))
   if name.is_empty() { fail input.error("expected the step's name") }
   if not input.eat(":") { fail input.error("expected \":\" and a precondition") }
+  if is_wrapped_line(name) {
+    fail input.error_at(start, "a precondition must be on one line")
+  }
+
   refuse_unspaced_comment(input)
 
   precondition = parse_or(edit input, edit fact_names) catch TooDeep {} {
@@ -74,6 +79,13 @@ fn parse_step(edit input: scan.Scanner, edit fact_names: Set<Text>, line: Int) -
   }
 
   Step { name, line, precondition }
+}
+
+// If a precondition is broken across lines, its first line is only valid when the second begins
+// with `and` or `or`. The second then passes for a step if its comment has a colon.
+fn is_wrapped_line(before_colon: Str) -> Bool {
+  first_word = before_colon[..before_colon.skip(0, name_characters)]
+  first_word is "and" | "or" and before_colon.has('#')
 }
 
 // The scanner takes any `#` for a comment, which would make `disk#2 and fenced` just `disk`.

@@ -40,6 +40,16 @@ expect problem_in("a: (x or y") == "1:11: expected \"and\", \"or\" or \")\""
 expect problem_in("a: x && y") == "1:6: expected \"and\", \"or\" or the end of the line"
 expect problem_in("a: x\na: y") == "2:1: there's already a step \"a\""
 
+test "a name with a # is refused only if its first word is and or or" {
+  for name in ["and #1", "or#1", "or(x) #1", "and\u{a0}x #1", "and/or #1"] {
+    expect problem_in("{name}: x") == "1:1: a precondition must be on one line"
+  }
+
+  for name in ["and", "or x", "and_x #1", "or.x #1", "or2 #1", "And #1", "not #1", "x and #1"] {
+    expect parse("{name}: x # why: y").steps[0].name == name
+  }
+}
+
 test "a line that doesn't end in LF is refused, so that a comment can't hide the next step" {
   line_break = each("\r", "\u{2028}")
   expect problem_in("page: a\nwait: b # why{line_break}stop: c\n")
