@@ -1,7 +1,7 @@
 # Notes
 
 ## Open questions
-- **Should a wrapped line that has a second slip be refused too?** Only `and` and `or` mark a line as wrapped, and only `#` a comment. So `AND fenced  # owner: dba` and `and fenced  // owner: dba` are steps of their own, and the step above is read without `fenced`. Neither would be valid on one line, and refusing them would rule out names that are legal today.
+None.
 
 ## Rules that must always hold
 1. The compiled check gives every step the answer that the plain evaluator does, whichever facts are true, false or unknown.
@@ -13,6 +13,9 @@
 7. `check` prints each snapshot's own answers under its label, each beside its step. A fact only ever gets its truth from its own column.
 8. In a runbook that's accepted, every fact after a step's colon is part of its precondition, unless a `#` with space around it comes first.
 9. A precondition that's broken across two lines, between its words, is always refused, whatever comments either line has. It's never read as a shorter one.
+10. `explain` gives each step the answer that `check` gives it for that snapshot.
+11. The reason for a true or a false is true, and is enough: while the facts given keep their values, the answer stays, whatever the others are.
+12. A step waits only on unknown facts. Finding them all out always settles it, and finding out only others never does.
 
 ## Other rules
 - One mistake in either file, or one refused precondition, stops the run before any answer is printed. The message gives the line of the first.
@@ -21,6 +24,7 @@
 - A fact may be inside at most 1,000 levels of parentheses and `not`. Deeper nesting is refused, so that it can't overflow the stack.
 - Names are case-sensitive. No two steps may have the same name, and no two columns, unless it's empty. Labels may repeat.
 - A step's name ends at the first colon, and may have a `#` anywhere but at its start, unless its first word is `and` or `or`. Then it's refused as a wrapped precondition. A word ends where a fact's name would.
+- Only `and` and `or` in lower case mark a wrapped line, and only `#` a comment.
 - After a step's colon, the first `#` begins a comment if it has a space or a tab before it, and a space, a tab or the end of the line after it. Otherwise it's refused. No other kind of space will do, and any CRs that end the line count as its end.
 - Lines end in LF or CR LF. A runbook with another kind of line break inside a line, such as a lone CR or U+2028, is refused, even if that's in a comment.
 - `and`, `or`, `not`, `true`, `false` and `unknown` can't name a fact.
@@ -33,3 +37,8 @@
 - `bench` refuses a runbook with no steps, or a file with no snapshots. `check` accepts both.
 - `bench` compares and times every snapshot. It times each snapshot of a long recording once, and shares them out among 25 rounds. It goes over the whole of a short one in each round. Each time that it prints is the median of the rounds.
 - A speedup is the ratio of the two median times. `bench` says when it's within the noise, and gives none if a time is too short to measure.
+- `explain` takes the last snapshot, or the last with the label that `--at` gives. It shows every step, or those that `--step` names, once each and in the runbook's order.
+- `explain` matches a label or a name whole, as `check` prints it. So a control character is asked for as U+FFFD, and steps whose names print alike are shown together. What follows `--at` or `--step` may be empty or begin with a dash.
+- `explain` reads both files whole, with `check`'s refusals and warnings, even for steps that it doesn't show. Only then does it refuse a name or a label that isn't there, or a recording with no snapshots. The message gives the first missing name, or else the label. A runbook with no steps gets just the label.
+- A reason has the facts that count, once each, in the order in which the precondition first names them. The whole precondition counts, as does what a counted `not` negates, and each part of a counted `and` or `or` that has the same answer as it.
+- `find out` counts only the steps shown. Its facts are in order of the most steps settled if true and if false together, then the most waiting, then their names in ASCII order.
