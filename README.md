@@ -56,7 +56,10 @@ line after it. Otherwise the runbook is refused, as it is for `up: disk#2 and fe
 A precondition must be on one line. So a line is refused if its first word is `and` or `or` and it
 has a `#` before its first colon, as `and fenced  # owner: dba` does, whether or not it's indented.
 A word ends where a fact's name would, so `or(x)` begins with `or`, and `order` and `or-else` don't.
-Other names are legal, such as `page #ops` and `and then restart`.
+Other names are legal, such as `page #ops` and `and then restart`. That can't catch every slip
+either, since only `and` and `or` in lower case mark a wrapped line, and only `#` a comment. So
+`AND fenced  # owner: dba` and `and fenced  // owner: dba` are steps of their own, and the step above
+is read without `fenced`.
 
 The logic is Kleene's: `false and unknown` is false, `true or unknown` is true, and any other `and`,
 `or` or `not` of an unknown is unknown.

@@ -50,6 +50,12 @@ test "a name with a # is refused only if its first word is and or or" {
   }
 }
 
+test "only and and or in lower case mark a wrapped line, and only # a comment" {
+  name = each("AND fenced  # owner", "and fenced  // owner")
+  steps = parse("promote: caught_up\n  {name}: dba\n").steps
+  expect steps.map(step => step.name) == ["promote", name] and steps[0].precondition == :fact(0)
+}
+
 test "a line that doesn't end in LF is refused, so that a comment can't hide the next step" {
   line_break = each("\r", "\u{2028}")
   expect problem_in("page: a\nwait: b # why{line_break}stop: c\n")
