@@ -20,6 +20,21 @@ pub fn Recording.snapshots(self) -> List<Snapshot> {
   @segments.flat_map(segment => segment.snapshots())
 }
 
+// The last snapshot or, given a label, the last that has it.
+pub fn Recording.last(self, label: [u8]?) -> Snapshot? {
+  for segment in reverse @segments {
+    found = if label is some(wanted) {
+      segment.find_last(wanted)
+    } else {
+      Size.of(segment.count - 1)
+    }
+
+    if found is some(position) { return segment.snapshot(position) }
+  }
+
+  none
+}
+
 pub spec fn Recording.leaves_missing_unknown(self, fact_names: Set<Text>) -> Bool {
   every snapshot in truths_in(@segments) {
     snapshot.size == fact_names.size and every fact, truth in snapshot {

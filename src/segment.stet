@@ -219,6 +219,31 @@ pub fn Segment.label(self, position: Size) -> Text {
   labels.label.utf8_lossy()
 }
 
+// The position of the last snapshot that has this label.
+pub fn Segment.find_last(self, label: [u8]) -> Size? {
+  claim if result is some(found) { found < @count and @labels.all[found] == label }
+  claim every at in (result else -1) + 1..@count { @labels.all[at] != label }
+
+  var labels = @labels.reader(), found: Size? = none
+  for at in 0..@count {
+    labels.next()
+    if labels.label == label { found = at }
+  }
+
+  found
+}
+
+// The snapshot at `position`, which takes reading the changes of all the earlier ones.
+pub fn Segment.snapshot(self, position: Size) -> Snapshot {
+  require position < @count
+  claim result.truths == @truths[position]
+
+  var changes = @change_reader(), truths = copy @start
+  for _ in 0..position + 1 { changes.advance(edit truths) }
+
+  Snapshot { label: @label(position), truths }
+}
+
 // Writes every snapshot out in full.
 pub fn Segment.snapshots(self) -> List<Snapshot> {
   claim result.size == @count and every at, snapshot in result { snapshot.truths == @truths[at] }
