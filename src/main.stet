@@ -4,11 +4,13 @@ import cores
 import io
 import system
 import ./checker { Checker }
+import ./explanation
 import ./loading
 import ./masks { max_facts }
 import ./printer { Printer }
 import ./recording { Recording }
 import ./runbook { Runbook }
+import ./segment { Snapshot }
 import ./tracker { Tracker }
 import ./trial
 
@@ -16,14 +18,20 @@ import ./trial
 type Command =
   | check(Files)  // answer true, false or unknown for every step
   | bench(Files)  // time the compiled form against the plain one, and compare their answers
+  | explain(Files, Choice)  // give the reason for each answer in one snapshot
 
 data Files {
   runbook: cli.File,          // a line for each step, such as "restart: not up and (a or b)"
   snapshots: cli.FileOrDash,  // CSV, with a column of labels and then one for each fact
 }
 
+data Choice {
+  at: cli.AnyText?,  // explain the last snapshot with this label, and not the last of all
+}
+
 Command is cli.Cli
 Files is cli.Cli { runbook as "RUNBOOK", snapshots as "SNAPSHOTS" }
+Choice is cli.Cli { at as "--at LABEL" }
 
 data BadInput { message: Text }
 
@@ -46,7 +54,7 @@ fn main() -> u8 {
 
 fn run(command: Command) -> u8 {
   files = match command {
-    :check(named) | :bench(named) => named
+    :check(named) | :bench(named) | :explain(named, _) => named
   }
 
   book = read_runbook(files.runbook)
@@ -55,6 +63,7 @@ fn run(command: Command) -> u8 {
   match command {
     :check(_) => check(book, compiled, recorded)
     :bench(_) => bench(book, compiled, recorded)
+    :explain(_, choice) => explain(book, recorded, choice)
   }
 }
 
@@ -95,6 +104,21 @@ fn bench(book: Runbook, compiled: Checker, recorded: Recording) -> u8 {
   findings = outcome.findings.report(book.steps)
   io.with_stdout(add => add("{sizes.join(", ")}\n\n{outcome.times.report()}\n{findings}"))
   if outcome.findings.is_empty() { 0 } else { disagreement_code }
+}
+
+fn explain(book: Runbook, recorded: Recording, choice: Choice) -> u8 {
+  snapshot = chosen_snapshot(recorded, choice.at)
+  io.with_stdout(add => add(explanation.report(book, snapshot)))
+  0
+}
+
+fn chosen_snapshot(recorded: Recording, at: cli.AnyText?) -> Snapshot {
+  some(label) = at else {
+    return recorded.last(none) else fail BadInput { message: "there are no snapshots to explain" }
+  }
+
+  recorded.last(system.raw_name_bytes(label.text()))
+    else fail BadInput { message: "there's no snapshot \"{label.text()}\"" }
 }
 
 fn compile(book: Runbook, file: cli.File) -> Checker {

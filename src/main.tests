@@ -269,7 +269,7 @@ test "every row is read as it arrives" (_seed: u8) with scenarios {
 test "a precondition with 65 facts is refused, and no step is answered" with scenarios {
   with_tool(() => {
     write_file("wide", "fine: up\n\nwide: {List.filled_by(65, i => "f{i}").join(" or ")}")
-    expect run_command("{each("check", "bench")} wide facts")
+    expect run_command("{each("check", "bench", "explain")} wide facts")
       == refusal("wide:3: \"wide\" names 65 facts, but the masks hold 64")
   })
 }
@@ -337,8 +337,101 @@ test "with no steps or no snapshots, check succeeds and bench refuses" with scen
 
 test "a reader that goes away ends the tool with 141" with scenarios {
   with_tool(() => {
-    process = start_command("check book facts")
+    process = start_command("{each("check", "explain")} book facts")
     process.close_output()
     expect process.wait_for_exit(1m) == 141
+  })
+}
+
+test "explain gives the reasons for the last snapshot's answers" with scenarios {
+  book = """
+    restart: drained and backed_up and approved and not frozen
+    page: not (up and quiet) or frozen or approved
+    resume: up and (drained or quiet) and not backed_up
+    log it: true
+    never: approved and false
+    either: up or true
+    """
+
+  facts = """
+    time,up,quiet,drained,backed_up,approved,frozen
+    10:00,,,,,,
+    10:05,true,false,true,false,,true
+    """
+
+  expected = """
+    10:05
+      false    restart
+               because backed_up is false, frozen is true
+      true     page
+               because quiet is false, frozen is true
+      true     resume
+               because up is true, drained is true, backed_up is false
+      true     log it
+               whatever the facts are
+      false    never
+               whatever the facts are
+      true     either
+               because up is true
+
+    """
+
+  with_tool(() => {
+    write_file("book", book)
+    expect run_command("explain book -", input: facts) == CommandResult { stdout: expected }
+  })
+}
+
+const readme_book = """
+  # What to do when the primary database stops answering.
+  page the on-call: not primary_reachable or not disk_under_90
+  trim the logs: primary_reachable and not disk_under_90
+  fence the primary: not primary_reachable and not primary_fenced
+  promote a replica: primary_fenced and (east_caught_up or west_caught_up)
+  """
+
+const readme_facts = """
+  time,primary_reachable,disk_under_90,primary_fenced,east_caught_up,west_caught_up
+  09:14,false,,false,,
+  09:20,false,,true,false,unknown
+  09:23,false,,true,false,true
+  """
+
+fn explained(book: Str, facts: Str, options: [Text]) -> CommandResult {
+  write_file("book", "{book}\n")
+  write_file("facts", "{facts}\n")
+  run_command("explain book facts {options.map(option => "'{option}'").join(" ")}")
+}
+
+test "explain refuses a label that isn't there, and a recording with no snapshots" with scenarios {
+  with_tool(() => {
+    for label in ["09:2", " 09:20", "time", ""] {
+      expect explained(readme_book, readme_facts, ["--at", label])
+        == refusal("there's no snapshot \"{label}\"")
+    }
+
+    expect explained("a: up", "t,up", []) == refusal("there are no snapshots to explain")
+    expect explained("a: up", "t,up", ["--at", "now"]) == refusal("there's no snapshot \"now\"")
+  })
+}
+
+test "explain matches a label as check prints it" with scenarios {
+  (cell, label) = each(
+    (" 09:20\u{a0}", "09:20"),
+    ("\"a, \"\"b\"\"\"", "a, \"b\""),
+    ("a\tb", "a\u{fffd}b"),
+    ("-T", "-T"),
+    ("", ""),
+  )
+
+  with_tool(() => {
+    expect explained("a: up", "t,up\n{cell},false\n{cell},true\nlater,false", ["--at", label])
+      == CommandResult { stdout: "{label}\n  true     a\n           because up is true\n" }
+  })
+}
+
+test "with no steps, explain gives just the label" with scenarios {
+  with_tool(() => {
+    expect explained("", incident, []) == CommandResult { stdout: "09:14\n" }
   })
 }

@@ -18,8 +18,10 @@ code=0
 grep -q 'no such file or folder' err
 
 if [ -w /dev/full ]; then
-  code=0
-  "$PROGRAM" check book facts.csv > /dev/full 2> err || code=$?
-  [ "$code" = 3 ]
-  grep -q 'the output is incomplete' err
+  for command in check explain; do
+    code=0
+    "$PROGRAM" $command book facts.csv > /dev/full 2> err || code=$?
+    [ "$code" = 3 ]
+    grep -q 'the output is incomplete' err
+  done
 fi

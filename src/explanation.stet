@@ -1,0 +1,28 @@
+// Writes what `explain` prints.
+import printf { replace_control_chars }
+import ./reason { Reason }
+import ./runbook { Runbook }
+import ./segment { Snapshot }
+import ./truth { Truth }
+
+// The label and each step's line are as `check` prints them, with the reason under the step's name.
+pub fn report(book: Runbook, snapshot: Snapshot) -> Text {
+  var text = "{snapshot.label}\n"
+  for step in book.steps {
+    found = Reason.of(step.precondition, snapshot.truths)
+    text.add("  {found.answer.word.pad_end(7)}  {replace_control_chars(step.name)}\n")
+    text.add("           {in_words(found, book.fact_names, snapshot.truths)}\n")
+  }
+
+  text
+}
+
+fn in_words(found: Reason, fact_names: Set<Text>, truths: [Truth]) -> Text {
+  if found.facts.is_empty() { return "whatever the facts are" }
+  if found.answer == :unknown {
+    return "waits on {found.facts.map(fact => fact_names.key_at(fact)).join(", ")}"
+  }
+
+  values = found.facts.map(fact => "{fact_names.key_at(fact)} is {truths[fact].word}")
+  "because {values.join(", ")}"
+}
