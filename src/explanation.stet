@@ -1,5 +1,6 @@
 // Writes what `explain` prints.
 import printf { replace_control_chars }
+import ./leads
 import ./reason { Reason }
 import ./runbook { Runbook }
 import ./segment { Snapshot }
@@ -12,6 +13,13 @@ pub fn report(book: Runbook, snapshot: Snapshot) -> Text {
     found = Reason.of(step.precondition, snapshot.truths)
     text.add("  {found.answer.word.pad_end(7)}  {replace_control_chars(step.name)}\n")
     text.add("           {in_words(found, book.fact_names, snapshot.truths)}\n")
+  }
+
+  ranked = leads.ranked(book, snapshot.truths)
+  if not ranked.is_empty() { text.add("\nfind out\n") }
+  for lead in ranked {
+    settles = "{lead.settles_if_true} if true, {lead.settles_if_false} if false"
+    text.add("  {lead.name}: {lead.waiting} waiting, settles {settles}\n")
   }
 
   text

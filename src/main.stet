@@ -18,7 +18,7 @@ import ./trial
 type Command =
   | check(Files)  // answer true, false or unknown for every step
   | bench(Files)  // time the compiled form against the plain one, and compare their answers
-  | explain(Files, Choice)  // give the reason for each answer in one snapshot
+  | explain(Files, Choice)  // give the reason for each answer in one snapshot, and what to find out
 
 data Files {
   runbook: cli.File,          // a line for each step, such as "restart: not up and (a or b)"

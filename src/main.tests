@@ -435,3 +435,100 @@ test "with no steps, explain gives just the label" with scenarios {
     expect explained("", incident, []) == CommandResult { stdout: "09:14\n" }
   })
 }
+
+test "explain says what to find out" with scenarios {
+  expected = """
+    09:20
+      true     page the on-call
+               because primary_reachable is false
+      false    trim the logs
+               because primary_reachable is false
+      false    fence the primary
+               because primary_fenced is true
+      unknown  promote a replica
+               waits on west_caught_up
+
+    find out
+      west_caught_up: 1 waiting, settles 1 if true, 1 if false
+
+    """
+
+  with_tool(() => {
+    expect explained(readme_book, readme_facts, ["--at", "09:20"])
+      == CommandResult { stdout: expected }
+  })
+}
+
+test "a step waits on the facts that count as it's written" with scenarios {
+  book = """
+    masked: (c and off) or a
+    order: (b and off) or (a and b)
+    both ways: a or not a
+    as written: a or (a and b)
+    """
+
+  facts = "time,a,b,c,off\nt,,unknown,,false"
+  expected = """
+    t
+      unknown  masked
+               waits on a
+      unknown  order
+               waits on b, a
+      unknown  both ways
+               waits on a
+      unknown  as written
+               waits on a, b
+
+    find out
+      a: 4 waiting, settles 3 if true, 4 if false
+      b: 2 waiting, settles 0 if true, 1 if false
+
+    """
+
+  with_tool(() => {
+    expect explained(book, facts, []) == CommandResult { stdout: expected }
+  })
+}
+
+test "facts are ranked by what they settle, by what waits on them, and by name" with scenarios {
+  book = """
+    promote: fenced and (west or east)
+    reroute: fenced and (west or east) and dns
+    wake: not consensus
+    rebuild: disk9 and disk10 and Spare
+    stop: up and dns
+    """
+
+  facts = "time,up,fenced,west,east,dns,disk9,disk10,Spare\nt,false,,,,,,,"
+  expected = """
+    t
+      unknown  promote
+               waits on fenced, west, east
+      unknown  reroute
+               waits on fenced, west, east, dns
+      unknown  wake
+               waits on consensus
+      unknown  rebuild
+               waits on disk9, disk10, Spare
+      false    stop
+               because up is false
+
+    find out
+      fenced: 2 waiting, settles 0 if true, 2 if false
+      consensus: 1 waiting, settles 1 if true, 1 if false
+      Spare: 1 waiting, settles 0 if true, 1 if false
+      disk10: 1 waiting, settles 0 if true, 1 if false
+      disk9: 1 waiting, settles 0 if true, 1 if false
+      dns: 1 waiting, settles 0 if true, 1 if false
+      east: 2 waiting, settles 0 if true, 0 if false
+      west: 2 waiting, settles 0 if true, 0 if false
+
+    """
+
+  with_tool(() => {
+    expect explained(book, facts, []) == CommandResult {
+      stdout: expected,
+      stderr: "preconditions: facts has no column for consensus, so it's always unknown\n",
+    }
+  })
+}
