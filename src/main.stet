@@ -2,6 +2,7 @@
 import cli
 import cores
 import io
+import printf { replace_control_chars }
 import system
 import ./checker { Checker }
 import ./explanation
@@ -9,7 +10,7 @@ import ./loading
 import ./masks { max_facts }
 import ./printer { Printer }
 import ./recording { Recording }
-import ./runbook { Runbook }
+import ./runbook { Runbook, Step }
 import ./segment { Snapshot }
 import ./tracker { Tracker }
 import ./trial
@@ -26,12 +27,13 @@ data Files {
 }
 
 data Choice {
-  at: cli.AnyText?,  // explain the last snapshot with this label, and not the last of all
+  at: cli.AnyText?,          // explain the last snapshot with this label, and not the last of all
+  steps: List<cli.AnyText>,  // show only this step, and any others that are named
 }
 
 Command is cli.Cli
 Files is cli.Cli { runbook as "RUNBOOK", snapshots as "SNAPSHOTS" }
-Choice is cli.Cli { at as "--at LABEL" }
+Choice is cli.Cli { at as "--at LABEL", steps as "--step NAME" }
 
 data BadInput { message: Text }
 
@@ -107,9 +109,23 @@ fn bench(book: Runbook, compiled: Checker, recorded: Recording) -> u8 {
 }
 
 fn explain(book: Runbook, recorded: Recording, choice: Choice) -> u8 {
+  shown = Runbook { ..book, steps: chosen_steps(book.steps, choice.steps) }
   snapshot = chosen_snapshot(recorded, choice.at)
-  io.with_stdout(add => add(explanation.report(book, snapshot)))
+  io.with_stdout(add => add(explanation.report(shown, snapshot)))
   0
+}
+
+fn chosen_steps(steps: [Step], names: [cli.AnyText]) -> List<Step> {
+  if names.is_empty() { return copy steps }
+
+  wanted = Set.of(names.map(name => as_typed(name)))
+  chosen = steps.filter(step => wanted.has(as_printed(step)))
+  found = Set.of(chosen.map(step => as_printed(step)))
+  if names.first_where(name => not found.has(as_typed(name))) is some(missing) {
+    fail BadInput { message: "there's no step \"{missing.text()}\"" }
+  }
+
+  chosen
 }
 
 fn chosen_snapshot(recorded: Recording, at: cli.AnyText?) -> Snapshot {
@@ -117,9 +133,13 @@ fn chosen_snapshot(recorded: Recording, at: cli.AnyText?) -> Snapshot {
     return recorded.last(none) else fail BadInput { message: "there are no snapshots to explain" }
   }
 
-  recorded.last(system.raw_name_bytes(label.text()))
+  recorded.last(as_typed(label))
     else fail BadInput { message: "there's no snapshot \"{label.text()}\"" }
 }
+
+fn as_typed(argument: cli.AnyText) -> List<u8> { system.raw_name_bytes(argument.text()) }
+
+fn as_printed(step: Step) -> List<u8> { replace_control_chars(step.name).into_bytes() }
 
 fn compile(book: Runbook, file: cli.File) -> Checker {
   claim if succeeds {

@@ -532,3 +532,76 @@ test "facts are ranked by what they settle, by what waits on them, and by name" 
     }
   })
 }
+
+test "--step shows just the steps named, once each and in order" with scenarios {
+  book = """
+    fence: not up and approved
+    go: approved and dns
+    go live: (up or warm) and approved
+    """
+
+  facts = "time,up,warm,approved,dns\n09:20,true,true,true,true\n 09:20 ,false,,,\n09:20:30,false,true,false,true"
+  expected = """
+    09:20
+      unknown  fence
+               waits on approved
+      unknown  go live
+               waits on warm, approved
+
+    find out
+      approved: 2 waiting, settles 1 if true, 2 if false
+      warm: 1 waiting, settles 0 if true, 1 if false
+
+    """
+
+  with_tool(() => {
+    expect explained(book, facts, [
+      "--step", "go live", "--at", "09:20", "--step", "fence", "--step", "go live",
+    ]) == CommandResult { stdout: expected }
+  })
+}
+
+test "explain refuses a step that isn't there" with scenarios {
+  name = each("promote", "Promote a replica", "")
+  with_tool(() => {
+    expect explained(readme_book, readme_facts, ["--step", "trim the logs", "--step", name])
+      == refusal("there's no step \"{name}\"")
+  })
+}
+
+test "explain matches a step's name as check prints it" with scenarios {
+  book = "a\tb: true\nother: up\n-x: false\na\u{1b}b: false"
+  expected = """
+    now
+      true     a\u{fffd}b
+               whatever the facts are
+      false    -x
+               whatever the facts are
+      false    a\u{fffd}b
+               whatever the facts are
+
+    """
+
+  with_tool(() => {
+    expect explained(book, "t,up\nnow,", ["--step", "-x", "--step", "a\u{fffd}b"])
+      == CommandResult { stdout: expected }
+  })
+}
+
+test "explain reads both files whole, whatever is chosen" with scenarios {
+  options: List<Text> = ["--at", "09:00", "--step", "page"]
+  book = "page: not up\ntrim: full"
+  facts = "time,up\n09:00,false"
+  wide = List.filled_by(65, i => "f{i}").join(" or ")
+  with_tool(() => {
+    expect explained(book, "time,up,full\n09:00,false,true\n09:05,false,maybe", options)
+      == refusal("facts:3: full is \"maybe\", but must be true, false, unknown or empty")
+    expect explained("{book} or", facts, options) == refusal("book:2:14: expected a fact")
+    expect explained("{book}\nwide: {wide}", facts, options)
+      == refusal("book:3: \"wide\" names 65 facts, but the masks hold 64")
+    expect explained(book, facts, options) == CommandResult {
+      stdout: "09:00\n  true     page\n           because up is false\n",
+      stderr: "preconditions: facts has no column for full, so it's always unknown\n",
+    }
+  })
+}
