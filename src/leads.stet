@@ -1,5 +1,6 @@
 // Which unknown facts to find out first.
 import ./condition { Condition }
+import ./plain { Tree }
 import ./reason { Reason }
 import ./runbook { Runbook }
 import ./truth { Fact, Truth }
@@ -29,20 +30,21 @@ fn add_step(condition: Condition, edit snapshot: [Truth], edit leads: [Lead]) {
   found = Reason.of(condition, snapshot)
   if found.answer != :unknown { return }
 
+  tree = Tree.of(condition)
   for fact in found.facts {
     edit lead = leads[fact]
     lead.waiting += 1
-    if would_settle(condition, edit snapshot, fact, :yes) { lead.settles_if_true += 1 }
-    if would_settle(condition, edit snapshot, fact, :no) { lead.settles_if_false += 1 }
+    if would_settle(tree, edit snapshot, fact, :yes) { lead.settles_if_true += 1 }
+    if would_settle(tree, edit snapshot, fact, :no) { lead.settles_if_false += 1 }
   }
 }
 
 // A snapshot may have many more facts than one step names, so this changes it and puts it back.
-fn would_settle(condition: Condition, edit snapshot: [Truth], fact: Fact, truth: Truth) -> Bool {
+fn would_settle(tree: Tree, edit snapshot: [Truth], fact: Fact, truth: Truth) -> Bool {
   claim snapshot == old snapshot
 
   before = replace(edit snapshot[fact], truth)
-  answer = condition.evaluate(snapshot)
+  answer = tree.evaluate(snapshot)
   snapshot[fact] = before
   answer != :unknown
 }
