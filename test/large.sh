@@ -21,6 +21,19 @@ done > expected
 diff expected out
 "$PROGRAM" bench book facts.csv > out
 
+cat > expected << END
+unknown
+  unknown  deep
+           waits on c
+  unknown  long
+           waits on c
+
+find out
+  c: 2 waiting, settles 2 if true, 2 if false
+END
+"$PROGRAM" explain book facts.csv > out
+diff expected out
+
 # 5,000 steps on 1,000 facts. awk works out the answers too, with false, unknown and true as -1, 0
 # and 1.
 awk 'function pick(n) { seed = seed * 16807 % 2147483647; return seed % n }
