@@ -1,10 +1,12 @@
 // Which facts a precondition's answer rests on.
-import ./condition { Condition, meaning }
-import ./truth { Fact, Truth, negate, truth_of }
+import ./condition { Condition, definite_answers_last, fills_in, meaning, names }
+import ./truth { Fact, Truth, negate, recorded, truth_of }
 
 // Whether `fact` counts toward the answer. That follows the precondition as it's written, so both
 // facts count in an unknown `a or (a and b)`.
 pub spec fn counts(fact: Fact, condition: Condition, snapshot: [Truth]) -> Bool {
+  claim if result { names(condition, fact) }
+
   match condition {
     :fact(named) => named == fact
     :negation(inner) => counts(fact, inner, snapshot)
@@ -43,6 +45,16 @@ fn in_any_order(condition: Condition, snapshot: [Truth]) -> Reason {
 
 // One part that's `decisive` settles the whole: false for an `and`, and true for an `or`.
 fn of_parts(parts: [Condition], decisive: Truth, snapshot: [Truth]) -> Reason {
+  proved require decisive != :unknown
+  claim (result.answer == decisive) == any part in parts { meaning(part, snapshot) == decisive }
+  claim (result.answer == negate(decisive))
+    == every part in parts { meaning(part, snapshot) == negate(decisive) }
+  claim every fact: Fact {
+    result.facts.has(fact) == any part in parts {
+      meaning(part, snapshot) == result.answer and counts(fact, part, snapshot)
+    }
+  }
+
   var whole = Reason { answer: negate(decisive), facts: Set() }
   for part in parts {
     found = in_any_order(part, snapshot)
@@ -54,4 +66,77 @@ fn of_parts(parts: [Condition], decisive: Truth, snapshot: [Truth]) -> Reason {
   }
 
   whole
+}
+
+// A true or a false rests only on known facts, and an unknown waits only on unknown ones.
+pub proof fn reasons_are_known_and_waits_are_not(
+  condition: Condition,
+  snapshot: [Truth],
+  fact: Fact,
+) {
+  require counts(fact, condition, snapshot)
+
+  claim (recorded(fact, snapshot) == :unknown) == (meaning(condition, snapshot) == :unknown)
+
+  match condition {
+    :fact(_) => {}
+    :negation(inner) => reasons_are_known_and_waits_are_not(inner, snapshot, fact)
+    :all(parts) | :any(parts) => prove every part in parts {
+      if counts(fact, part, snapshot) {
+        (recorded(fact, snapshot) == :unknown) == (meaning(part, snapshot) == :unknown)
+      }
+    } by {
+      reasons_are_known_and_waits_are_not(part, snapshot, fact)
+    }
+  }
+}
+
+// While the facts that count keep their values, a true or a false stays, whatever the others are.
+pub proof fn reasons_are_enough(condition: Condition, snapshot: [Truth], other: [Truth]) {
+  require meaning(condition, snapshot) != :unknown
+  require every fact: Fact {
+    if counts(fact, condition, snapshot) { recorded(fact, other) == recorded(fact, snapshot) }
+  }
+
+  claim meaning(condition, other) == meaning(condition, snapshot)
+}
+
+// Finding out all that a step waits on settles it, whichever way they turn out.
+pub proof fn finding_all_settles(condition: Condition, earlier: [Truth], later: [Truth]) {
+  require fills_in(later, earlier), meaning(condition, earlier) == :unknown
+  require every fact: Fact {
+    if counts(fact, condition, earlier) { recorded(fact, later) != :unknown }
+  }
+
+  claim meaning(condition, later) != :unknown
+
+  match condition {
+    :fact(fact) => prove counts(fact, condition, earlier)
+    :negation(inner) => finding_all_settles(inner, earlier, later)
+    :all(parts) | :any(parts) => prove every part in parts { meaning(part, later) != :unknown } by {
+      definite_answers_last(part, earlier, later)
+      if meaning(part, earlier) == :unknown { finding_all_settles(part, earlier, later) }
+    }
+  }
+}
+
+// Finding out only other facts never does.
+pub proof fn finding_others_never_settles(condition: Condition, earlier: [Truth], later: [Truth]) {
+  require fills_in(later, earlier), meaning(condition, earlier) == :unknown
+  require every fact: Fact {
+    if counts(fact, condition, earlier) { recorded(fact, later) == :unknown }
+  }
+
+  claim meaning(condition, later) == :unknown
+
+  match condition {
+    :fact(fact) => prove counts(fact, condition, earlier)
+    :negation(inner) => finding_others_never_settles(inner, earlier, later)
+    :all(parts) | :any(parts) => prove every part in parts {
+      meaning(part, later) == meaning(part, earlier)
+    } by {
+      definite_answers_last(part, earlier, later)
+      if meaning(part, earlier) == :unknown { finding_others_never_settles(part, earlier, later) }
+    }
+  }
 }
