@@ -22,6 +22,18 @@ pub fn Recording.snapshots(self) -> List<Snapshot> {
 
 // The last snapshot or, given a label, the last that has it.
 pub fn Recording.last(self, label: [u8]?) -> Snapshot? {
+  claim (result is none) == not any segment in @segments { segment.has_match(label, 0) }
+  claim if result is some(snapshot) {
+    any at, segment in @segments {
+      any position, truths in segment.truths {
+        snapshot.truths == truths
+          and segment.has_match(label, position)
+          and not segment.has_match(label, position + 1)
+          and every later in at + 1..@segments.size { not @segments[later].has_match(label, 0) }
+      }
+    }
+  }
+
   for segment in reverse @segments {
     found = if label is some(wanted) {
       segment.find_last(wanted)

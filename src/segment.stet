@@ -219,6 +219,13 @@ pub fn Segment.label(self, position: Size) -> Text {
   labels.label.utf8_lossy()
 }
 
+// Whether a snapshot from `first` on has this label. With no label, any snapshot will do.
+pub spec fn Segment.has_match(self, label: [u8]?, first: Int) -> Bool {
+  any at, own in @labels.all {
+    at >= first and if label is some(wanted) { own == wanted } else { true }
+  }
+}
+
 // The position of the last snapshot that has this label.
 pub fn Segment.find_last(self, label: [u8]) -> Size? {
   claim if result is some(found) { found < @count and @labels.all[found] == label }
@@ -239,7 +246,12 @@ pub fn Segment.snapshot(self, position: Size) -> Snapshot {
   claim result.truths == @truths[position]
 
   var changes = @change_reader(), truths = copy @start
-  for _ in 0..position + 1 { changes.advance(edit truths) }
+  for done in 0..position + 1 {
+    invariant changes.snapshots == @truths and changes.done() == done and truths == changes.truths()
+    invariant done == 0 or truths == @truths[done - 1]
+
+    changes.advance(edit truths)
+  }
 
   Snapshot { label: @label(position), truths }
 }
