@@ -127,6 +127,7 @@ pub inline fn MaskTests.run(self, masks: Masks) -> (u64, u64) {
     (known, values) = (byte_of(masks.known, row), byte_of(masks.values, row))
     spec wrong_before = wrong
     for lane in 0..tests_at_once {
+      // The lanes before this one have taken in the row, and the rest are as they were.
       invariant every k in 0..tests_at_once {
         wrong[k]
           == if k < lane { wrong_before[k] | @wrong_in(row, k, masks) } else { wrong_before[k] }

@@ -91,8 +91,6 @@ pub fn read<E>(
 
     prove every other in 0..fact_names.size {
       other == fact or fact_names.key_at(other) != fact_names.key_at(fact)
-    } by {
-      prove fact_names.position(fact_names.key_at(other)) == other
     }
 
     if header.columns[fact] is none { missing_facts.push(fact_names.key_at(fact)) }
