@@ -2,10 +2,12 @@
 
 Answers true, false or unknown for every step of a runbook, while some of the facts are still
 unknown. It compiles each step's precondition into tests on two 64-bit masks, one for the facts that
-are known and one for their values, and can time that against a plain tree-walking evaluator.
+are known and one for their values, and can time that against a plain tree-walking evaluator. It
+can also explain each answer, and say which fact to find out next.
 
     stet build -o tmp/preconditions
     tmp/preconditions check examples/failover.runbook examples/incident.csv
+    tmp/preconditions explain examples/failover.runbook examples/incident.csv --at 09:20
     tmp/preconditions bench examples/failover.runbook examples/incident.csv
 
 `check` prints each snapshot's label, and then the answers:
@@ -36,6 +38,38 @@ of every snapshot afresh.
 
 The exit code is 1 if answers disagree, 2 for bad input, 3 if output was lost and 141 if its reader
 went away, as with `| head`. Otherwise it's 0, whatever the answers are.
+
+## Explaining answers
+    explain RUNBOOK SNAPSHOTS [--at LABEL] [--step NAME]...
+
+`explain` gives one snapshot's answers, with the facts that count toward each:
+
+    09:20
+      true     page the on-call
+               because primary_reachable is false
+      false    trim the logs
+               because primary_reachable is false
+      false    fence the primary
+               because primary_fenced is true
+      unknown  promote a replica
+               waits on west_caught_up
+
+    find out
+      west_caught_up: 1 waiting, settles 1 if true, 1 if false
+
+It takes the last snapshot, or with `--at` the last that has that label. `--step` shows only the
+steps named, in the runbook's order. Labels and names are matched whole, as `check` prints them. One
+that isn't there is refused, and so is a recording with no snapshots. Whatever the options, both
+files are read whole, with `check`'s refusals and warnings.
+
+The whole precondition counts. So does what a counted `not` negates, and each part of a counted `and`
+or `or` that has the same answer as it. So a false `a and b and c` gives all its false facts, and an
+unknown one all its unknown facts. If no fact counts, the line is `whatever the facts are`. Reasons
+follow the precondition as written, so `a or (a and b)` waits on both facts, though `b` can't matter.
+
+`find out` lists each fact that a step shown waits on. `waiting` is how many of those steps wait on
+it, and `settles` is how many would stop being unknown if that fact alone were found true, or false.
+The largest sum of those two comes first, then the most waiting, and then by name, in ASCII order.
 
 ## Input
 A **runbook** has a line for each step: its name, a colon and its precondition.
@@ -89,8 +123,13 @@ them. From a quoted cell with a line break in it, the rest of the file is read o
 six times more slowly. So is a whole file that begins with a blank line. A row is held in memory
 while it's read, so a quote that's never closed holds all that follows it.
 
-Both commands use every core, unless `STET_CORES` gives fewer. Busy cores slow each other, so set it
-to 1 for the steadiest times from `bench`.
+For 1,000 steps of 64 facts each, and 86,400 snapshots of 400 facts (220 MB), `explain` takes 0.15 s.
+If every cell is drawn afresh in each row, it takes 0.3 s, or 0.8 s from a pipe. It evaluates an
+unknown step twice for each fact that it waits on, so 1,000 unknown steps of 512 terms each take
+about a second.
+
+All three commands use every core, unless `STET_CORES` gives fewer. Busy cores slow each other, so
+set it to 1 for the steadiest times from `bench`.
 
 ## What's proved
 These hold for every runbook, once it's been parsed, and for every call that returns. The lemmas are
@@ -111,6 +150,20 @@ in src/proofs/.
   room for a snapshot's changed answers beforehand does allocate, and so does printing.
 - Packing and running the circuits never panic, given a workspace of the right size (`Checker.pack`,
   `Checker.check`, `Circuit.check`).
+
+**Explanations**
+- The answer that comes with a reason is Kleene's, as `check`'s is, and its facts are just those
+  that count (`Reason.of`).
+- A true or a false rests only on known facts, and a step waits only on unknown ones
+  (`reasons_are_known_and_waits_are_not`).
+- While the facts of a reason keep their values, its true or false stays, whatever the others are
+  (`reasons_are_enough`).
+- Finding out all that a step waits on always settles it, and finding out only others never does
+  (`finding_all_settles`, `finding_others_never_settles`).
+- Each fact's counts of the steps that wait on it, and that it would settle, are exact
+  (`for_each_fact`). Listing and ranking those facts is only tested.
+- The truths that are found for a label are those of the last snapshot that has it, or with no label
+  the last of all. None are found only if there's no such snapshot (`Recording.last`).
 
 **From the recording to the output**
 
@@ -138,6 +191,9 @@ Each stage is proved by itself. That one's result is passed to the next is only 
   at which line. The fast reader is compared with the general one, on generated and damaged files.
 - That `check` joins the stages up, and prints the segments in order. Its whole output is compared
   with answers that are worked out with no reader, on generated files and on large ones.
+- The rest of `explain`: choosing the steps, joining its parts up, the order of a reason's facts, and
+  the text that's printed, including each fact's name and value. Its whole output is compared with a
+  slow model's, and its answers with `check`'s, on generated files.
 - The wording of messages, including the names of a refused step and of those that disagree. The
   latter is tried with a checker that's wrong on purpose.
 - The timing.
