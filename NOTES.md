@@ -1,7 +1,7 @@
 # Notes
 
 ## Open questions
-None.
+- **May `--brief` give a reason that isn't enough?** Its ticket stops every `because` line after three facts, with no mark, and doesn't mention rule 11. But for a true `a and b and c and d`, `because a is true, b is true, c is true` would tell the channel that the step may go ahead whatever `d` is. So rule 11 is kept: just where the first three facts aren't enough, the line goes on until it is. A false `and` of facts, as in the ticket's outage, always stops at three. To have three everywhere, rule 11 would need an exception for `--brief`, and a mark such as `and 2 more` would then keep the line from misleading.
 
 ## Rules that must always hold
 1. The compiled check gives every step the answer that the plain evaluator does, whichever facts are true, false or unknown.
@@ -16,6 +16,8 @@ None.
 10. `explain` gives each step the answer that `check` gives it for that snapshot.
 11. The reason for a true or a false is true, and is enough: while the facts given keep their values, the answer stays, whatever the others are.
 12. A step waits only on unknown facts. Finding them all out always settles it, and finding out only others never does.
+13. `--brief` changes no answer, and no line but a `because` line.
+14. Every fact in a brief reason is in the full reason too, with the same value and in the same order.
 
 ## Other rules
 - One mistake in either file, or one refused precondition, stops the run before any answer is printed. The message gives the line of the first.
@@ -41,4 +43,5 @@ None.
 - `explain` matches a label or a name whole, as `check` prints it. So a control character is asked for as U+FFFD, and steps whose names print alike are shown together. What follows `--at` or `--step` may be empty or begin with a dash.
 - `explain` reads both files whole, with `check`'s refusals and warnings, even for steps that it doesn't show. Only then does it refuse a name or a label that isn't there, or a recording with no snapshots. The message gives the first missing name, or else the label. A runbook with no steps gets just the label.
 - A reason has the facts that count, once each, in the order in which the precondition first names them. The whole precondition counts, as does what a counted `not` negates, and each part of a counted `and` or `or` that has the same answer as it.
+- With `--brief`, a `because` line stops after its first three facts. If those aren't enough for rule 11, it stops at the first fact with which it is. It never skips a fact, and nothing marks those left out.
 - `find out` counts only the steps shown. Its facts are in order of the most steps settled if true and if false together, then the most waiting, then their names in ASCII order.
