@@ -68,6 +68,39 @@ fn of_parts(parts: [Condition], decisive: Truth, snapshot: [Truth]) -> Reason {
   whole
 }
 
+// The start of the reason for a true or a false. It stops after `limit` facts if those are enough
+// to keep the answer, and otherwise as soon as it has enough.
+pub fn Reason.brief(condition: Condition, snapshot: [Truth], limit: Size) -> Reason {
+  full = Reason.of(condition, snapshot)
+  if full.answer == :unknown or full.facts.size <= limit { return full }
+
+  count = max(limit, count_needed(full.facts, condition, full.answer, snapshot))
+  Reason { answer: full.answer, facts: Set.of(full.facts.keys()[..count]) }
+}
+
+// How many of `facts`, from the first on, have to be known for the answer to be `wanted`. It's one
+// more than there are if they don't make it so.
+fn count_needed(facts: Set<Fact>, condition: Condition, wanted: Truth, snapshot: [Truth]) -> Int {
+  too_many = facts.size + 1
+  match condition {
+    :fact(fact) => {
+      at = facts.position(fact) else return too_many
+      if truth_of(fact, snapshot) == wanted { at + 1 } else { too_many }
+    }
+    :negation(inner) => count_needed(facts, inner, negate(wanted), snapshot)
+    :all(parts) | :any(parts) => {
+      needs_every_part = (condition is :all(_)) == (wanted == :yes)
+      var count = if needs_every_part { 0 } else { too_many }
+      for part in parts {
+        needed = count_needed(facts, part, wanted, snapshot)
+        count = if needs_every_part { max(count, needed) } else { min(count, needed) }
+      }
+
+      count
+    }
+  }
+}
+
 // A true or a false rests only on known facts, and an unknown waits only on unknown ones.
 pub proof fn reasons_are_known_and_waits_are_not(
   condition: Condition,
