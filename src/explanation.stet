@@ -6,11 +6,18 @@ import ./runbook { Runbook }
 import ./segment { Snapshot }
 import ./truth { Truth }
 
+const brief_fact_count = 3
+
 // The label and each step's line are as `check` prints them, with the reason under the step's name.
-pub fn report(book: Runbook, snapshot: Snapshot) -> Text {
+pub fn report(book: Runbook, snapshot: Snapshot, is_brief: Bool) -> Text {
   var text = "{snapshot.label}\n"
   for step in book.steps {
-    found = Reason.of(step.precondition, snapshot.truths)
+    found = if is_brief {
+      Reason.brief(step.precondition, snapshot.truths, brief_fact_count)
+    } else {
+      Reason.of(step.precondition, snapshot.truths)
+    }
+
     text.add("  {found.answer.word.pad_end(7)}  {replace_control_chars(step.name)}\n")
     text.add("           {in_words(found, book.fact_names, snapshot.truths)}\n")
   }

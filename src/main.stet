@@ -27,13 +27,17 @@ data Files {
 }
 
 data Choice {
-  at: cli.AnyText?,          // explain the last snapshot with this label, and not the last of all
+  at: cli.AnyText?,  // explain the last snapshot with this label, and not the last of all
   steps: List<cli.AnyText>,  // show only this step, and any others that are named
+  brief: Bool,  // stop each reason after three facts, unless it takes more to settle the answer
 }
 
 Command is cli.Cli
 Files is cli.Cli { runbook as "RUNBOOK", snapshots as "SNAPSHOTS" }
-Choice is cli.Cli { at as "--at LABEL", steps as "--step NAME" }
+
+Choice is cli.Cli {
+  at as "--at LABEL", steps as "--step NAME", brief as "--brief"
+}
 
 data BadInput { message: Text }
 
@@ -111,7 +115,7 @@ fn bench(book: Runbook, compiled: Checker, recorded: Recording) -> u8 {
 fn explain(book: Runbook, recorded: Recording, choice: Choice) -> u8 {
   shown = Runbook { ..book, steps: chosen_steps(book.steps, choice.steps) }
   snapshot = chosen_snapshot(recorded, choice.at)
-  io.with_stdout(add => add(explanation.report(shown, snapshot)))
+  io.with_stdout(add => add(explanation.report(shown, snapshot, choice.brief)))
   0
 }
 
