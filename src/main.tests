@@ -784,8 +784,20 @@ fn counted_facts(condition: Condition, truths: [Truth]) -> List<Size> {
   facts
 }
 
-fn modeled_reason(condition: Condition, truths: [Truth]) -> Text {
+// The first three facts, and one more for as long as the answer would be lost without the others.
+fn brief_facts(condition: Condition, truths: [Truth]) -> List<Size> {
   facts = counted_facts(condition, truths)
+  for count in 3..facts.size {
+    given = facts[..count]
+    known = List.filled_by(truths.size, at => if given.has(at) { truths[at] } else { :unknown })
+    if condition.evaluate(known) != :unknown { return given }
+  }
+
+  facts
+}
+
+fn modeled_reason(condition: Condition, truths: [Truth], is_brief: Bool) -> Text {
+  facts = if is_brief { brief_facts(condition, truths) } else { counted_facts(condition, truths) }
   if facts.is_empty() { return "whatever the facts are" }
   match condition.evaluate(truths) {
     :unknown => "waits on {facts.map(fact => "f{fact}").join(", ")}"
@@ -845,15 +857,32 @@ test "explain agrees with a slow model, and with check" (_seed: u8) with scenari
   truths = rows[row].1 + [Truth.unknown]
   shown = List.filled_by(steps.size, at => at).filter(at => named.is_empty() or named.has(at))
   with_tool(() => {
-    outcome = explained(book, facts, options)
-    checked = run_command("check book facts")
-    lines = checked.stdout.lines()[row * (steps.size + 1)..]
-    expected = "{lines[0]}\n"
-      + shown
-        .map(at => "{lines[1 + at]}\n           {modeled_reason(steps[at], truths)}\n")
-        .join("")
-      + modeled_leads(shown.map(at => steps[at]), truths)
+    for is_brief in [false, true] {
+      outcome = explained(book, facts, if is_brief { options + ["--brief"] } else { options })
+      checked = run_command("check book facts")
+      lines = checked.stdout.lines()[row * (steps.size + 1)..]
+      expected = "{lines[0]}\n"
+        + shown
+          .map(at => "{lines[1 + at]}\n           {modeled_reason(steps[at], truths, is_brief)}\n")
+          .join("")
+        + modeled_leads(shown.map(at => steps[at]), truths)
 
-    expect outcome == CommandResult { stdout: expected, stderr: checked.stderr }
+      expect outcome == CommandResult { stdout: expected, stderr: checked.stderr }
+    }
   })
+}
+
+// Here the facts are mostly true, so that reasons are long, and often need more than three.
+test "brief reasons agree with the slow model" (_seed: u8) {
+  truths = List.filled_by(few_facts, _ => sim.one_of([Truth.yes, :yes, :yes, :yes, :no, :unknown]))
+  steps = List.filled_by(20, _ => any_tree(3 + Sim.below(3)))
+  book = Runbook {
+    steps: steps.map(precondition => Step { name: "step", line: 1, precondition }),
+    fact_names: Set.of(List.filled_by(few_facts, fact => "f{fact}")),
+  }
+
+  lines = explanation.report(book, Snapshot { label: "now", truths }, true).lines()
+  for at, step in steps {
+    expect lines[2 + 2 * at].trim() == modeled_reason(step, truths, true)
+  }
 }

@@ -40,3 +40,10 @@ done
 
 cat day.csv | "$PROGRAM" explain book - > out
 cmp expected out
+
+# With --brief, each line is the same, or is a reason that's cut short after a fact.
+"$PROGRAM" explain book day.csv --brief > brief
+[ "$(wc -l < brief)" = "$(wc -l < expected)" ]
+paste expected brief | awk -F '\t' '
+$1 != $2 { cut++; if ($2 !~ /^ +because [^,]+,[^,]+,/ || index($1, $2 ", ") != 1) wrong++ }
+END { exit wrong || !cut }'

@@ -34,6 +34,28 @@ END
 "$PROGRAM" explain book facts.csv > out
 diff expected out
 
+# The same shapes, with reasons that --brief can shorten. The deepest fact is the fourth, and is
+# needed.
+awk 'BEGIN {
+  printf "deep: "
+  for (i = 0; i < 1000; i++) printf "no or a and b and c and ("
+  printf "d or e"
+  for (i = 0; i < 1000; i++) printf ")"
+  printf "\nlong: a"
+  for (i = 0; i < 100000; i++) printf " and (b or c or d or e)"
+  print ""
+}' > book
+printf 't,no,a,b,c,d,e\nnow,false,true,true,true,true,true\n' > facts.csv
+cat > expected << END
+now
+  true     deep
+           because a is true, b is true, c is true, d is true
+  true     long
+           because a is true, b is true, c is true
+END
+"$PROGRAM" explain book facts.csv --brief > out
+diff expected out
+
 # 5,000 steps on 1,000 facts. awk works out the answers too, with false, unknown and true as -1, 0
 # and 1.
 awk 'function pick(n) { seed = seed * 16807 % 2147483647; return seed % n }
