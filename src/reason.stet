@@ -2,6 +2,8 @@
 import ./condition { Condition, definite_answers_last, fills_in, meaning, names }
 import ./truth { Fact, Truth, negate, recorded, truth_of }
 
+part proofs/brevity
+
 // Whether `fact` counts toward the answer. That follows the precondition as it's written, so both
 // facts count in an unknown `a or (a and b)`.
 pub spec fn counts(fact: Fact, condition: Condition, snapshot: [Truth]) -> Bool {
@@ -68,19 +70,64 @@ fn of_parts(parts: [Condition], decisive: Truth, snapshot: [Truth]) -> Reason {
   whole
 }
 
+// The snapshot as it would be if only the first `count` of `facts` were known.
+spec fn only_first(count: Int, facts: Set<Fact>, snapshot: [Truth]) -> [Truth] {
+  claim every fact: Fact {
+    recorded(fact, result)
+      == if facts.position(fact) is some(at) and at < count {
+        recorded(fact, snapshot)
+      } else {
+        :unknown
+      }
+  }
+
+  range_list(0, snapshot.size).map(fact => {
+    if facts.position(fact) is some(at) and at < count { snapshot[fact] } else { Truth.unknown }
+  })
+}
+
 // The start of the reason for a true or a false. It stops after `limit` facts if those are enough
 // to keep the answer, and otherwise as soon as it has enough.
 pub fn Reason.brief(condition: Condition, snapshot: [Truth], limit: Size) -> Reason {
-  full = Reason.of(condition, snapshot)
-  if full.answer == :unknown or full.facts.size <= limit { return full }
+  spec whole = Reason.of(condition, snapshot).facts
+  claim result.answer == meaning(condition, snapshot)
+  claim min(limit, whole.size) <= result.facts.size <= whole.size
+  claim result.facts.keys() == whole.keys()[..result.facts.size]
+  claim if result.answer == :unknown { result.facts.size == whole.size }
 
-  count = max(limit, count_needed(full.facts, condition, full.answer, snapshot))
-  Reason { answer: full.answer, facts: Set.of(full.facts.keys()[..count]) }
+  // It could have stopped no sooner.
+  claim every count in limit..result.facts.size {
+    meaning(condition, only_first(count, whole, snapshot)) == :unknown
+  }
+
+  // While the facts given keep their values, a true or a false stays, whatever the others are.
+  claim every other: List<Truth> {
+    if result.answer != :unknown
+        and every fact in result.facts { recorded(fact, other) == recorded(fact, snapshot) } {
+      meaning(condition, other) == result.answer
+    }
+  }
+
+  full = Reason.of(condition, snapshot)
+  proof fewer_facts_never_reverse(full.facts, condition, snapshot)
+  if full.answer == :unknown { return full }
+
+  proof reasons_are_enough(condition, snapshot, only_first(whole.size, whole, snapshot))
+  needed = count_needed(full.facts, condition, full.answer, snapshot)
+  count = max(needed, min(limit, full.facts.size))
+  facts = Set.of(full.facts.keys()[..count])
+  proof first_facts_are_enough(facts, count, full.facts, condition, snapshot)
+  Reason { answer: full.answer, facts }
 }
 
 // How many of `facts`, from the first on, have to be known for the answer to be `wanted`. It's one
 // more than there are if they don't make it so.
 fn count_needed(facts: Set<Fact>, condition: Condition, wanted: Truth, snapshot: [Truth]) -> Int {
+  proved require wanted != :unknown
+  claim every count in 0..=facts.size {
+    (result <= count) == (meaning(condition, only_first(count, facts, snapshot)) == wanted)
+  }
+
   too_many = facts.size + 1
   match condition {
     :fact(fact) => {
@@ -90,13 +137,26 @@ fn count_needed(facts: Set<Fact>, condition: Condition, wanted: Truth, snapshot:
     :negation(inner) => count_needed(facts, inner, negate(wanted), snapshot)
     :all(parts) | :any(parts) => {
       needs_every_part = (condition is :all(_)) == (wanted == :yes)
-      var count = if needs_every_part { 0 } else { too_many }
-      for part in parts {
+      var whole = if needs_every_part { 0 } else { too_many }
+      for at, part in parts {
+        invariant every count in 0..=facts.size {
+          (whole <= count)
+            == if needs_every_part {
+              every i in 0..at {
+                meaning(parts[i], only_first(count, facts, snapshot)) == wanted
+              }
+            } else {
+              any i in 0..at {
+                meaning(parts[i], only_first(count, facts, snapshot)) == wanted
+              }
+            }
+        }
+
         needed = count_needed(facts, part, wanted, snapshot)
-        count = if needs_every_part { max(count, needed) } else { min(count, needed) }
+        whole = if needs_every_part { max(whole, needed) } else { min(whole, needed) }
       }
 
-      count
+      whole
     }
   }
 }
