@@ -6,8 +6,6 @@ proof fn fewer_facts_never_reverse(facts: Set<Fact>, condition: Condition, snaps
   claim every count: Size {
     meaning(condition, only_first(count, facts, snapshot)) == :unknown
       or meaning(condition, only_first(count, facts, snapshot)) == meaning(condition, snapshot)
-  } by {
-    definite_answers_last(condition, only_first(count, facts, snapshot), snapshot)
   }
 }
 
@@ -27,17 +25,5 @@ proof fn first_facts_are_enough(
     if every fact in given { recorded(fact, other) == recorded(fact, snapshot) } {
       meaning(condition, other) == meaning(condition, only_first(count, facts, snapshot))
     }
-  } by {
-    prove every fact: Fact {
-      if facts.position(fact) is some(at) and at < count {
-        facts.keys()[at] == fact and given.has(fact)
-      }
-    }
-
-    prove every fact, truth in only_first(count, facts, snapshot) {
-      truth == :unknown or recorded(fact, other) == truth
-    }
-
-    definite_answers_last(condition, only_first(count, facts, snapshot), other)
   }
 }
