@@ -40,7 +40,7 @@ The exit code is 1 if answers disagree, 2 for bad input, 3 if output was lost an
 went away, as with `| head`. Otherwise it's 0, whatever the answers are.
 
 ## Explaining answers
-    explain RUNBOOK SNAPSHOTS [--at LABEL] [--step NAME]...
+    explain RUNBOOK SNAPSHOTS [--at LABEL] [--step NAME]... [--brief]
 
 `explain` gives one snapshot's answers, with the facts that count toward each:
 
@@ -66,6 +66,16 @@ The whole precondition counts. So does what a counted `not` negates, and each pa
 or `or` that has the same answer as it. So a false `a and b and c` gives all its false facts, and an
 unknown one all its unknown facts. If no fact counts, the line is `whatever the facts are`. Reasons
 follow the precondition as written, so `a or (a and b)` waits on both facts, though `b` can't matter.
+
+With `--brief`, a `because` line stops after its first three facts, and nothing marks those left out.
+No other line changes. For `db_up and cache_up and queue_up and dns_ok`, with all four false:
+
+      false    reopen traffic
+               because db_up is false, cache_up is false, queue_up is false
+
+A brief reason is still enough for its answer. So if the first three facts don't settle it while the
+others are unknown, the line goes on to the first fact that does. With those four facts all true, it
+gives all four. It never skips a fact, even one that it could do without.
 
 `find out` lists each fact that a step shown waits on. `waiting` is how many of those steps wait on
 it, and `settles` is how many would stop being unknown if that fact alone were found true, or false.
@@ -126,7 +136,7 @@ while it's read, so a quote that's never closed holds all that follows it.
 For 1,000 steps of 64 facts each, and 86,400 snapshots of 400 facts (220 MB), `explain` takes 0.15 s.
 If every cell is drawn afresh in each row, it takes 0.3 s, or 0.8 s from a pipe. It evaluates an
 unknown step twice for each fact that it waits on, so 1,000 unknown steps of 512 terms each take
-about a second.
+about a second. `--brief` adds one pass over each true or false step, which is too quick to notice.
 
 All three commands use every core, unless `STET_CORES` gives fewer. Busy cores slow each other, so
 set it to 1 for the steadiest times from `bench`.
@@ -158,6 +168,10 @@ in src/proofs/.
   (`reasons_are_known_and_waits_are_not`).
 - While the facts of a reason keep their values, its true or false stays, whatever the others are
   (`reasons_are_enough`).
+- That holds of a brief reason too. It has the same answer, and is the start of the full reason. It
+  stops at the limit that it's given if that's enough, and otherwise as soon as it is. What a step
+  waits on is never shortened (`Reason.brief`). That `--brief` sets a limit of three, and changes no
+  other line, is only tested.
 - Finding out all that a step waits on always settles it, and finding out only others never does
   (`finding_all_settles`, `finding_others_never_settles`).
 - Each fact's counts of the steps that wait on it, and that it would settle, are exact
@@ -193,7 +207,7 @@ Each stage is proved by itself. That one's result is passed to the next is only 
   with answers that are worked out with no reader, on generated files and on large ones.
 - The rest of `explain`: choosing the steps, joining its parts up, the order of a reason's facts, and
   the text that's printed, including each fact's name and value. Its whole output is compared with a
-  slow model's, and its answers with `check`'s, on generated files.
+  slow model's, with and without `--brief`, and its answers with `check`'s, on generated files.
 - The wording of messages, including the names of a refused step and of those that disagree. The
   latter is tried with a checker that's wrong on purpose.
 - The timing.
