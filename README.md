@@ -168,27 +168,30 @@ in src/proofs/.
   (`reasons_are_known_and_waits_are_not`).
 - While the facts of a reason keep their values, its true or false stays, whatever the others are
   (`reasons_are_enough`).
-- That holds of a brief reason too. It has the same answer, and is the start of the full reason. It
-  stops at the limit that it's given if that's enough, and otherwise as soon as it is. What a step
-  waits on is never shortened (`Reason.brief`). That `--brief` sets a limit of three, and changes no
-  other line, is only tested.
+- A brief reason is the start of the full one, has the same answer, and is enough to keep that
+  answer too. It goes past its limit only as far as it must to be enough. What a step waits on is
+  never shortened (`Reason.brief`). That the limit is three, and that `--brief` changes no other
+  line, is only tested.
 - Finding out all that a step waits on always settles it, and finding out only others never does
   (`finding_all_settles`, `finding_others_never_settles`).
 - Each fact's counts of the steps that wait on it, and that it would settle, are exact
   (`for_each_fact`). Listing and ranking those facts is only tested.
-- The truths that are found for a label are those of the last snapshot that has it, or with no label
-  the last of all. None are found only if there's no such snapshot (`Recording.last`).
+- The facts that are explained come from the last snapshot with the label that's asked for, or with
+  no label from the last of all. If there's such a snapshot, it's found (`Recording.last`).
 
 **From the recording to the output**
 
-Each stage is proved by itself. That one's result is passed to the next is only tested.
+A fast reader takes the rows that are one line each, and a general reader takes over at any other.
+The snapshots are kept in batches, called segments. Each stage below is proved by itself. Passing its
+result to the next is only tested. So is splitting the header, and the general reader's rows, into
+cells.
 - A fact's column is one that has its name, and is never the labels' (`Header.for_columns`).
 - Each row that either reader takes becomes one snapshot, in which each fact has the truth in its own
   column's cell. That includes the cells that the fast reader skips as unchanged (`take_row` in
   recording.stet, `Scanner.take_row`).
 - In both readers an empty cell is unknown, and so is a fact with no column, in every snapshot.
-- Segments give back the truths and the labels that were written to them, in order, wherever they're
-  cut (`Writer`, `ChangeReader.next`, `LabelReader.next`).
+- Keeping snapshots in segments loses nothing: their facts and labels come back as they were, and in
+  order (`Writer`, `ChangeReader.next`, `LabelReader.next`).
 - `check` leaves no answer stale. After each snapshot of a segment, every step has Kleene's answer
   for that snapshot (`Tracker.history`).
 - For each of those snapshots, the printer writes the label, and then each step's answer beside its
