@@ -1,5 +1,47 @@
 # Reviews
 
+## 2027-01-07, at fe76272 (a second look at the same code)
+**One small bug was found, in which line a refusal gives.** No step got a wrong answer.
+
+### Bug: a runbook's refusal can give a later mistake, and not the first
+NOTES.md says of mistakes and refused preconditions that "the message gives the line of the first".
+Each of these runbooks has one on line 1 and another on line 2:
+
+    { echo "wide: $(seq -f f%g -s ' and ' 65)"; echo 'bad: a and'; } > one.runbook
+    printf 'bad: a and\n# caf\351\n' > two.runbook
+
+So the right message is about line 1, as it is when line 2 is taken out. But `check`, `explain` and
+`bench` all say `one.runbook:2:11: expected a fact`, and `two.runbook:2: the text isn't UTF-8`. The
+harm is slight: both are still refused with 2, and the line that's given does have a mistake.
+
+### What was tried
+- 20,000 generated runbooks, most of them damaged, against a parser that was written apart from the
+  program. The answers or the refused line matched, except that the program allows a form feed or
+  the like at the start or end of a line, which loses nothing.
+- Every character that a step's name may have, and most in a label, printed by `check` and then
+  given back to `--step` or `--at`. Repeated options, and arguments that aren't UTF-8.
+- Standard input that's partly read already, a FIFO, non-blocking pipes, a stalled reader, a closed
+  or full standard error, a folder, and output appended to the recording.
+- Recordings with tabs, lone CRs or NULs, in UTF-16, with only labels, and with the same content twice.
+- Runbooks of 63 to 500,000 facts, with shuffled columns, and 1,000 levels of `or` and `and` together.
+- A day of snapshots for 1,000 steps with every cell quoted or padded, or with commas in a note.
+  `explain` took at most 0.3 s from a file, and 0.9 s from a pipe.
+- `bench` on each side of the line between a short recording and a long one.
+
+### For the owner to decide
+Both follow from how NOTES.md says that `bench` times a recording, so they aren't counted as bugs.
+The five in the review below still stand.
+
+1. **`bench` can leave an incident out of a long recording's times.** Take 200 steps that are each
+   `alert and (f0 or f1) and … and (f14 or f15)`, and 20,000 rows with every `f` true and `alert` true
+   in 1,600. With those 1,600 spread evenly, `plain` is about 800 ns and the speedup 4.8x. With them
+   together, from row 5,000, it's 470 ns and 2.8x, with no warning. That's close to the 410 ns and
+   2.5x of no incident at all. A recording half as long, with half the incident, gives 4.8x again.
+   Each held over five runs on one core. Should a brief, costly stretch count toward the times?
+2. **`bench` can take 25 times as long on a slightly shorter recording.** For 128 steps of 512 terms,
+   26,000 rows took 0.6 s and 25,000 took 15 s, with nothing printed meanwhile. With 64 terms it was
+   0.1 s and 2.2 s. The times that it printed were much the same.
+
 ## 2027-01-07, at 2aaa1e4 (after `--brief`)
 **No bug found.**
 
