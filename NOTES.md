@@ -1,7 +1,7 @@
 # Notes
 
 ## Open questions
-- **May `--brief` give a reason that isn't enough?** Its ticket stops every `because` line after three facts, with no mark, and doesn't mention rule 11. But for a true `a and b and c and d`, `because a is true, b is true, c is true` would tell the channel that the step may go ahead whatever `d` is. So rule 11 is kept: just where the first three facts aren't enough, the line goes on until it is. A false `and` of facts, as in the ticket's outage, always stops at three. To have three everywhere, rule 11 would need an exception for `--brief`, and a mark such as `and 2 more` would then keep the line from misleading.
+None.
 
 ## Rules that must always hold
 1. The compiled check gives every step the answer that the plain evaluator does, whichever facts are true, false or unknown.
