@@ -62,6 +62,82 @@ test "a fact that's cut off is unknown, and so is that fact or its opposite" wit
   })
 }
 
+fn run_on_warning(file: Str, first_line: Int, last_line: Int) -> Text {
+  "preconditions: {file}:{first_line}: this row runs on to line {last_line}, so check its quotes\n"
+}
+
+const ditto_marks = "time,note,up\n09:00,\",false\n09:01,,false\n09:02,\",true\n"
+
+test "every command warns of rows that run together, and still answers" with scenarios {
+  stderr = "preconditions: facts:2: this row runs on to line 4, so check its quotes\n"
+  with_tool(() => {
+    write_file("book", "go: up\n")
+    write_file("facts", ditto_marks)
+    expect run_command("check book facts")
+      == CommandResult { stdout: "09:00\n  true     go\n", stderr }
+    expect run_command("explain book facts")
+      == CommandResult { stdout: "09:00\n  true     go\n           because up is true\n", stderr }
+    expect run_command("bench book facts") == CommandResult {
+      stdout: "1 step, 1 fact, 1 snapshot\n\n{bench_table}\n\nNo step's answers disagree.\n",
+      stderr,
+    }
+  })
+}
+
+test "rows that run together get a warning from standard input too" with scenarios {
+  facts = "time,up,note\n09:00,false,\n09:01,true,\"disk looks ok\n09:02,false,\n"
+    + "09:03,false,swapped the 3.5\"\n"
+
+  with_tool(() => {
+    write_file("book", "go: up\n")
+    expect run_command("explain book -", input: facts) == CommandResult {
+      stdout: "09:01\n  true     go\n           because up is true\n",
+      stderr: run_on_warning("-", 3, 5),
+    }
+  })
+}
+
+test "a header that spans lines gets a warning" with scenarios {
+  with_tool(() => {
+    write_file("book", "go: up\n")
+    write_file("facts", "time,up,\"note\n09:00,true,x\"\n09:01,false,\n")
+    expect run_command("check book facts")
+      == CommandResult { stdout: "09:01\n  false    go\n", stderr: run_on_warning("facts", 1, 2) }
+  })
+}
+
+test "the warnings come in order, after those for columns, whatever is chosen" with scenarios {
+  facts = "time,up,note\r\n09:00,true,\"paged\r\n\r\nno reply\"\r\n\r\n09:01,false,\"a\rb\"\r\n"
+    + "09:02,true,\"fenced\r\nby hand\"\r\n"
+
+  warnings = "preconditions: facts has no column for full, so it's always unknown\n"
+    + run_on_warning("facts", 2, 4)
+    + run_on_warning("facts", 7, 8)
+
+  with_tool(() => {
+    write_file("book", "go: up\ntrim: full\n")
+    write_file("facts", facts)
+    expect run_command("explain book facts --at 09:01 --step go") == CommandResult {
+      stdout: "09:01\n  false    go\n           because up is false\n",
+      stderr: warnings,
+    }
+
+    expect run_command("explain book facts --at 9") == CommandResult {
+      exit_code: 2,
+      stderr: warnings + refusal("there's no snapshot \"9\"").stderr,
+    }
+  })
+}
+
+test "a recording with a mistake gets just its refusal" with scenarios {
+  with_tool(() => {
+    write_file("book", "go: up and full\n")
+    write_file("facts", "time,up,note\n09:00,true,\"paged\nno reply\"\n09:01,maybe,\n")
+    expect run_command("{each("check", "bench", "explain")} book facts")
+      == refusal("facts:4: up is \"maybe\", but must be true, false, unknown or empty")
+  })
+}
+
 // Forty steps name enough of these facts to need two pairs of masks.
 const fact_count = 90
 
