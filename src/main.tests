@@ -138,6 +138,42 @@ test "a recording with a mistake gets just its refusal" with scenarios {
   })
 }
 
+// Each line's label is its number, and any of them may open or close a quoted note.
+test "every line is blank, a row of its own, or within a warning" (_seed: u8) with scenarios {
+  var lines = List<Text>(), labels = List<Text>(), warnings = ""
+  var has_header = false, opened_at: Int? = none
+  line_count = 1 + Sim.below(12)
+  while lines.size < line_count or not has_header or opened_at is not none {
+    line = lines.size + 1
+    if Sim.below(5) == 0 {
+      lines.push("")
+    } else if opened_at is some(first_line) {
+      note = sim.one_of(["", "a\rb", "\"\"", "\"", "3.5\""])
+      lines.push("{line},false,{note}")
+      if note.count("\"") == 1 {
+        warnings.add(run_on_warning("facts", first_line, line))
+        opened_at = none
+      }
+    } else {
+      note = sim.one_of(["", "", "ok", "\"a,b\"", "\"a\rb\"", "\"\"", "\"", "\"ok"])
+      lines.push("{line},{if has_header { "true" } else { "up" }},{note}")
+      if has_header { labels.push("{line}") }
+      if note.count("\"") == 1 { opened_at = line }
+      has_header = true
+    }
+  }
+
+  ending = sim.one_of(["\n", "\r\n"])
+  facts = "{sim.one_of(["", "\u{feff}"])}{lines.join(ending)}{sim.one_of(["", ending])}"
+  trace(facts)
+  scenarios.run(main, autostart: false, files: [("book", "go: up"), ("facts", facts)], () => {
+    expect run_command("check book facts") == CommandResult {
+      stdout: labels.map(label => "{label}\n  true     go\n").join(""),
+      stderr: warnings,
+    }
+  })
+}
+
 // Forty steps name enough of these facts to need two pairs of masks.
 const fact_count = 90
 
