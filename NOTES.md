@@ -18,6 +18,7 @@ None.
 12. A step waits only on unknown facts. Finding them all out always settles it, and finding out only others never does.
 13. `--brief` changes no answer, and no line but a `because` line.
 14. Every fact in a brief reason is in the full reason too, with the same value and in the same order.
+15. In a recording that's accepted, every line that isn't blank is a row of its own, or lies within the lines that a warning gives.
 
 ## Other rules
 - One mistake in either file, or one refused precondition, stops the run before any answer is printed. The message gives the line of the first.
@@ -34,7 +35,7 @@ None.
 - Both files are UTF-8. Blank lines, a byte-order mark and spaces around a name or a cell are ignored. Around a step's name or a label, that includes Unicode's other spaces, and a runbook may have a mark at the start of any line.
 - In a recording, a line with only spaces is a row, and spaces outside a cell's quotes are refused.
 - A recording's last row may have no line ending.
-- A row's length isn't limited, and a quoted cell may span lines.
+- A row's length isn't limited, and a quoted cell may span lines. The warnings for such rows aren't limited either. They also come before a refusal that isn't for a mistake in the recording, such as of a label that isn't there.
 - Control characters in a name or a label are printed as U+FFFD.
 - `bench` refuses a runbook with no steps, or a file with no snapshots. `check` accepts both.
 - `bench` compares and times every snapshot. It times each snapshot of a long recording once, and shares them out among 25 rounds. It goes over the whole of a short one in each round. Each time that it prints is the median of the rounds.

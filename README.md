@@ -119,6 +119,15 @@ gives an unknown for the last column, with no warning.
 
 A row may be of any length, and a quoted cell may span lines. So two stray quotes, as in a column of
 notes, can make one cell of the rows between them, and those rows get no answers of their own.
+The answers of the row that's left may come from a later line's facts. That's valid CSV, so the exit
+code is the same, but all three commands warn on standard error of each row that spans lines, the
+header included:
+
+    preconditions: facts.csv:2: this row runs on to line 4, so check its quotes
+
+Those are the row's first and last lines, and a lone CR ends no line. The warnings come in the
+file's order, after any about missing columns and before the answers. A recording with a mistake
+gets just its refusal.
 
 ## Speed
 These are from four cores, on recordings in which a few cells change from each row to the next.
@@ -204,8 +213,9 @@ cells.
 - Parsing a runbook: that no step or fact is lost, its precedence, and which name is which fact. That
   includes refusing a `#` without its spaces, and a precondition that's broken across lines.
 - The rest of reading a recording: that every row is taken once and in order, however the file is
-  shared among the cores and the two readers; the text of the labels; and which files are refused,
-  at which line. The fast reader is compared with the general one, on generated and damaged files.
+  shared among the cores and the two readers; the text of the labels; which rows get a warning; and
+  which files are refused, at which line. The fast reader is compared with the general one, on
+  generated and damaged files.
 - That `check` joins the stages up, and prints the segments in order. Its whole output is compared
   with answers that are worked out with no reader, on generated files and on large ones.
 - The rest of `explain`: choosing the steps, joining its parts up, the order of a reason's facts, and

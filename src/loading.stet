@@ -1,7 +1,7 @@
 // Reads a recording from a file or standard input, without keeping its text.
 import cores
 import io
-import ./recording { Header, InvalidRow, Recording }
+import ./recording { Header, InvalidRow, Recording, RunOn }
 import ./scanner { Scanned }
 
 // Small enough to stay in the cache between being read and being scanned.
@@ -31,8 +31,13 @@ pub fn load(path: Path?, fact_names: Set<Text>, capacity: Size, part_size: Size)
     fail InvalidRow { ..e, line: e.line + scanned.line_count }
   }
 
+  run_ons = rest.run_ons.map(row => RunOn {
+    first_line: row.first_line + scanned.line_count,
+    last_line: row.last_line + scanned.line_count,
+  })
+
   scanned.segments.append(take rest.segments)
-  Recording { segments: take scanned.segments, missing_facts: take rest.missing_facts }
+  Recording { segments: take scanned.segments, missing_facts: take rest.missing_facts, run_ons }
 }
 
 fn scan_in_order(edit input: io.Reader, header: Header, capacity: Size) -> Scanned {

@@ -5,12 +5,12 @@ import ./segment { Snapshot }
 
 with Fs, Disk, FileInfo, FileControl = FakeDisk.new()
 
-type Outcome = loaded(List<Snapshot>, List<Text>) | invalid(InvalidRow)
+type Outcome = loaded(List<Snapshot>, List<Text>, List<RunOn>) | invalid(InvalidRow)
 
 // The plain version, which gives the whole text to the CSV reader.
 fn plain_outcome(bytes: [u8]) -> Outcome {
   recorded = recording.parse(bytes, csv_facts, 3) catch InvalidRow(e) { return :invalid(e) }
-  :loaded(recorded.snapshots(), recorded.missing_facts)
+  :loaded(recorded.snapshots(), recorded.missing_facts, recorded.run_ons)
 }
 
 fn outcome(bytes: [u8], part_size: Size) -> Outcome {
@@ -22,7 +22,7 @@ fn outcome(bytes: [u8], part_size: Size) -> Outcome {
     }
   }
 
-  :loaded(recorded.snapshots(), recorded.missing_facts)
+  :loaded(recorded.snapshots(), recorded.missing_facts, recorded.run_ons)
 }
 
 test "odd files load as they parse" {
@@ -40,6 +40,7 @@ test "odd files load as they parse" {
     "t,f0,f0\n1,true,true\n",
     "t\n1\n\n\"\"\n \n2\r",
     "t,f0\n1,true\n\n\"2\n3\",false\n4,true\n5,no\n",
+    "t,f0\n\n1,true\r\n\r\n\"2\n\n3\",false\n\n4,true\n\"5\n\",",
   )
 
   expect outcome(text, each(1, 9, 1000)) == plain_outcome(text)
@@ -60,7 +61,7 @@ test "the first mistake is the one that's reported" {
 
 test "a row may be longer than any buffer, for either reader" {
   label = "x".repeat(3 << 19)
-  :loaded(snapshots, _) =
+  :loaded(snapshots, _, _) =
     outcome("{each("", "\n")}t,f0\n{label},true\n", 1 << 20) else panic("it's valid")
   expect snapshots.map(snapshot => (snapshot.label == label, snapshot.truths[0])) == [(true, :yes)]
 }

@@ -180,6 +180,12 @@ fn read_recording(file: cli.FileOrDash, book: Runbook) -> Recording {
     _ = report(0, "{file.text()} has no column for {name}, so it's always unknown")
   }
 
+  // Two stray quotes would otherwise put a later row's facts under an earlier label, unnoticed.
+  for row in recorded.run_ons {
+    warning = "this row runs on to line {row.last_line}, so check its quotes"
+    _ = report(0, "{file.text()}:{row.first_line}: {warning}")
+  }
+
   recorded
 }
 

@@ -389,8 +389,10 @@ test "a precondition with 65 facts is refused, and no step is answered" with sce
 test "a name or a label can't forge a line of output" with scenarios {
   with_tool(() => {
     write_file("odd", "a\u{1b}[2Kb: false")
-    expect run_command("check odd -", input: "t\n\"now\n  true\"\n")
-      == CommandResult { stdout: "now\u{fffd}  true\n  false    a\u{fffd}[2Kb\n" }
+    expect run_command("check odd -", input: "t\n\"now\n  true\"\n") == CommandResult {
+      stdout: "now\u{fffd}  true\n  false    a\u{fffd}[2Kb\n",
+      stderr: run_on_warning("-", 2, 3),
+    }
 
     // The fast reader takes a row only if it has a line ending.
     expect run_command("check odd -", input: "t\n\u{a0}\u{a0}true     a{each("\n", "")}")

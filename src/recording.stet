@@ -11,8 +11,10 @@ import ./segment { Segment, Snapshot, Writer, truths_in }
 import ./truth { Fact, Truth }
 
 // `missing_facts` names the facts that have no column, and so are unknown in every snapshot.
-// The labels are safe to print.
-pub data Recording { segments: List<Segment>, missing_facts: List<Text> }
+// `run_ons` has the rows that span lines, in order. The labels are safe to print.
+pub data Recording { segments: List<Segment>, missing_facts: List<Text>, run_ons: List<RunOn> }
+
+pub data RunOn { first_line: Int, last_line: Int }
 
 pub fn Recording.count(self) -> Int { @segments.sum(segment => segment.count) }
 
@@ -74,11 +76,13 @@ pub fn read<E>(
   claim if succeeds { result.leaves_missing_unknown(fact_names) }
 
   var lines = streams.LineReader.new(system.no_limit), reader = csv_reader()
-  names = if next_row(edit reader, edit lines, source) { names_in(reader) } else { [] }
+  var run_ons = List<RunOn>()
+  has_header = next_row(edit reader, edit lines, edit run_ons, source)
+  names = if has_header { names_in(reader) } else { [] }
   header = Header.for_columns(names, fact_names)
 
   var writer = Writer.new(fact_names.size, capacity)
-  while next_row(edit reader, edit lines, source) {
+  while next_row(edit reader, edit lines, edit run_ons, source) {
     if reader.row.size != names.size { fail invalid(reader.line, :wrong_cell_count) }
     take_row(reader, names, header, edit writer)
   }
@@ -96,7 +100,7 @@ pub fn read<E>(
     if header.columns[fact] is none { missing_facts.push(fact_names.key_at(fact)) }
   }
 
-  Recording { segments: writer.finish(), missing_facts }
+  Recording { segments: writer.finish(), missing_facts, run_ons }
 }
 
 // Writes the row that `reader` is at. Each fact gets the truth in its own column's cell.
@@ -133,16 +137,24 @@ fn csv_reader() -> csv.LineReader {
   csv.line_reader_with(csv.Options { max_row_bytes: system.no_limit })
 }
 
-// Moves `reader` on to the next row, or returns false if there are no more.
+// Moves `reader` on to the next row, or returns false if there are no more. A row that spans
+// lines is added to `run_ons`.
 fn next_row<E>(
   edit reader: csv.LineReader,
   edit lines: streams.LineReader,
+  edit run_ons: List<RunOn>,
   source: fn() -> List<u8>? fails E,
 ) -> Bool fails E | InvalidRow {
   loop {
     has_line = lines.next(source) catch streams.LineTooLong(_) { panic("lines have no limit") }
     match if has_line { reader.add_line(lines.line_with_ending()) } else { reader.end() } {
-      :row => return true
+      :row => {
+        if lines.number > reader.line {
+          run_ons.push(RunOn { first_line: reader.line, last_line: lines.number })
+        }
+
+        return true
+      }
       :invalid(kind) => fail invalid(reader.error_line(), kind)
       :need_input => if not has_line { return false }
     }

@@ -46,8 +46,9 @@ cmp expected out
 
 # A label with a line break in it, halfway through, leaves the rest to the general CSV reader.
 awk 'NR == 10002 { sub(/^10000/, "\"10000\n\"") } { print }' facts.csv > broken.csv
-"$PROGRAM" check book broken.csv > out
+"$PROGRAM" check book broken.csv > out 2> err
 cmp expected out
+echo 'preconditions: broken.csv:10002: this row runs on to line 10003, so check its quotes' | cmp - err
 
 # A mistake in the last line stops the run before anything is printed.
 for file in facts broken; do
