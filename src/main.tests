@@ -386,6 +386,25 @@ test "a precondition with 65 facts is refused, and no step is answered" with sce
   })
 }
 
+fn wide_step() -> Text { "wide: {List.filled_by(65, i => "f{i + 1}").join(" and ")}" }
+
+test "a runbook's refusal gives its first mistake, whatever kind comes later" with scenarios {
+  too_wide = "\"wide\" names 65 facts, but the masks hold 64"
+  (book, message) = each(
+    (concat(["{wide_step()}\nbad: a and\n"]), "book:1: {too_wide}"),
+    (concat(["bad: a and\n# caf", [u8(0xe9)], "\n"]), "book:1:11: expected a fact"),
+    (concat(["go: up\n# next\n{wide_step()}\ngo: not up\n"]), "book:3: {too_wide}"),
+    (concat(["go: up\nbad: a and\n{wide_step()}\n"]), "book:2:11: expected a fact"),
+  )
+
+  with_tool(() => {
+    write_file("book", book)
+    write_file("facts", "time,up\n09:00,maybe\n")
+    expect run_command("{each("check", "bench", "explain --step go")} book facts")
+      == refusal(message)
+  })
+}
+
 test "a name or a label can't forge a line of output" with scenarios {
   with_tool(() => {
     write_file("odd", "a\u{1b}[2Kb: false")
