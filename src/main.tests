@@ -405,6 +405,29 @@ test "a runbook's refusal gives its first mistake, whatever kind comes later" wi
   })
 }
 
+// One line may have mistakes of several kinds, too.
+test "nothing after a runbook's first mistake changes the message" (_seed: u8) with scenarios {
+  wide = wide_step()
+  mistakes = runbook_mistakes + [wide, wide, wide, "{wide} and", "{wide} # caf?"]
+  line = 2 + Sim.below(4)
+  var book = with_mistake(at => "step {at}: up", one_mistake_of(mistakes), line)
+  start = concat([book.split('\n').list()[..line].join("\n"), "\n"])
+  for _ in 0..1 + Sim.below(3) {
+    book.extend(one_mistake_of(mistakes))
+    book.extend(sim.one_of(["\n", "\r\n", ""]))
+  }
+
+  trace(book.utf8_lossy())
+  with_tool(() => {
+    write_file("bad", start)
+    alone = run_command("check bad facts")
+    expect alone.stderr.starts_with("preconditions: bad:{line}:") and alone.exit_code == 2
+
+    write_file("bad", book)
+    expect run_command("check bad facts") == alone
+  })
+}
+
 test "a name or a label can't forge a line of output" with scenarios {
   with_tool(() => {
     write_file("odd", "a\u{1b}[2Kb: false")
