@@ -19,9 +19,11 @@ None.
 13. `--brief` changes no answer, and no line but a `because` line.
 14. Every fact in a brief reason is in the full reason too, with the same value and in the same order.
 15. In a recording that's accepted, every line that isn't blank is a row of its own, or lies within the lines that a warning gives.
+16. Nothing on the lines after a runbook's first mistake changes the message.
 
 ## Other rules
-- One mistake in either file, or one refused precondition, stops the run before any answer is printed. The message gives the line of the first.
+- One mistake in either file, or one refused precondition, stops the run before any answer is printed. The message gives the line of the first, and the runbook's come before the recording's.
+- If one line of a runbook has several mistakes, text that isn't UTF-8 comes first, then its syntax, then a name that's taken, and then too many facts.
 - The limit of 64 different facts is for a precondition. A runbook may name any number.
 - `a or not a` is unknown while `a` is, as in Kleene's logic and SQL.
 - A fact may be inside at most 1,000 levels of parentheses and `not`. Deeper nesting is refused, so that it can't overflow the stack.

@@ -212,6 +212,7 @@ cells.
 ## What's only tested
 - Parsing a runbook: that no step or fact is lost, its precedence, and which name is which fact. That
   includes refusing a `#` without its spaces, and a precondition that's broken across lines.
+- That a runbook's refusal is for its earliest line with a mistake, of whatever kind.
 - The rest of reading a recording: that every row is taken once and in order, however the file is
   shared among the cores and the two readers; the text of the labels; which rows get a warning; and
   which files are refused, at which line. The fast reader is compared with the general one, on

@@ -158,8 +158,13 @@ fn compile(book: Runbook, file: cli.File) -> Checker {
 }
 
 fn read_runbook(file: cli.File) -> Runbook {
-  runbook.parse(read_text(file)) catch runbook.InvalidLine(e) {
-    fail BadInput { message: "{file.text()}:{e.line}:{e.column}: {e.message}" }
+  bytes = io.reader(file.path()).read_all() catch e { fail unreadable(e) }
+  runbook.parse(bytes) catch runbook.InvalidLine(e) {
+    // An earlier step may have a mistake that only the compiler finds, and that one comes first.
+    _ = compile(e.before, file)
+
+    place = if e.column is some(column) { "{e.line}:{column}" } else { "{e.line}" }
+    fail BadInput { message: "{file.text()}:{place}: {e.message}" }
   }
 }
 
@@ -187,16 +192,6 @@ fn read_recording(file: cli.FileOrDash, book: Runbook) -> Recording {
   }
 
   recorded
-}
-
-fn read_text(file: cli.File) -> Text {
-  bytes = io.reader(file.path()).read_all() catch e { fail unreadable(e) }
-  if bytes.find_invalid_utf8() is some(offset) {
-    line = 1 + bytes[..offset].count(byte => byte == '\n')
-    fail BadInput { message: "{file.text()}:{line}: the text isn't UTF-8" }
-  }
-
-  bytes.into_text() else panic("every byte is UTF-8")
 }
 
 fn unreadable(error: io.Error) -> BadInput { BadInput { message: "{error.unquoted()}" } }

@@ -11,28 +11,47 @@ pub data Step { name: Text, line: Int, precondition: Condition }
 // A Fact in a precondition is a position in `fact_names`.
 pub data Runbook { steps: List<Step>, fact_names: Set<Text> }
 
-pub data InvalidLine { line: Int, column: Int, message: Text }
+// `before` has the steps on the earlier lines. A line that isn't UTF-8 has no column.
+pub data InvalidLine { line: Int, column: Int?, message: Text, before: Runbook }
 
 const name_characters =
   ascii_set_where(c => c is 'a'..='z' | 'A'..='Z' | '0'..='9' | '_' | '-' | '.')
 
-pub fn parse(text: Str) -> Runbook {
-  var steps = List<Step>(), step_names = Set<Text>(), fact_names = Set<Text>()
+pub fn parse(bytes: [u8]) -> Runbook {
+  text = utf8_lines(bytes)
+  var book = Runbook { steps: [], fact_names: Set() }, step_names = Set<Text>()
   for index, line_text in text.lines() {
     line = index + 1
-    found = parse_line(line_text, edit fact_names, line) catch scan.ParseError(e) {
-      fail InvalidLine { line, column: e.column, message: e.message }
+    found = parse_line(line_text, edit book.fact_names, line) catch scan.ParseError(e) {
+      fail InvalidLine { line, column: e.column, message: e.message, before: book }
     }
 
     step = found else continue
     if not step_names.add(step.name) {
-      fail InvalidLine { line, column: 1, message: "there's already a step \"{step.name}\"" }
+      message = "there's already a step \"{step.name}\""
+      fail InvalidLine { line, column: 1, message, before: book }
     }
 
-    steps.push(step)
+    book.steps.push(step)
   }
 
-  Runbook { steps, fact_names }
+  if text.size < bytes.size {
+    line = text.count("\n") + 1
+    fail InvalidLine { line, column: none, message: "the text isn't UTF-8", before: book }
+  }
+
+  book
+}
+
+// The lines before the first that isn't UTF-8.
+fn utf8_lines(bytes: [u8]) -> Str {
+  end = if bytes.find_invalid_utf8() is some(offset) {
+    bytes[..offset].find_last('\n').map(at => at + 1) else 0
+  } else {
+    bytes.size
+  }
+
+  bytes[..end].utf8() else panic("every byte before the end is UTF-8")
 }
 
 pub fn Runbook.preconditions(self) -> List<Condition> { @steps.map(step => step.precondition) }

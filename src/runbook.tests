@@ -7,7 +7,10 @@ fn reading_of(precondition: Str) -> Text {
 }
 
 fn problem_in(text: Str) -> Text {
-  _ = parse(text) catch InvalidLine(e) { return "{e.line}:{e.column}: {e.message}" }
+  _ = parse(text) catch InvalidLine(e) {
+    return "{e.line}:{e.column else panic("the text is UTF-8")}: {e.message}"
+  }
+
   "none"
 }
 
