@@ -43,3 +43,15 @@ test "every round has laps from all through the recording" {
   for edit lap in laps[..25] { lap.plain_ns = 52_000 }
   expect from_laps(laps)?.plain.median() == 2200.0
 }
+
+// Of these snapshots, 8% cost the plain evaluator twelve times as much.
+test "an incident counts toward the times, though it's all in one stretch" {
+  var laps = steady_laps(125)
+  for edit lap in laps[31..41] { lap.plain_ns = 144_000 }
+  expect from_laps(laps)?.report().lines() == [
+    "evaluator               ns per snapshot  speedup",
+    "plain                           2,256.0",
+    "compiled                          100.0  22.56x",
+    "compiled, with packing            150.0  15.04x",
+  ]
+}
