@@ -1,3 +1,5 @@
+import sim
+
 fn steady(name: Str, nanoseconds: F64) -> timing.Case {
   timing.Case { name, samples_ns: List.filled(rounds, nanoseconds), overhead_ns: 1.0 }
 }
@@ -54,4 +56,34 @@ test "an incident counts toward the times, though it's all in one stretch" {
     "compiled                          100.0  22.56x",
     "compiled, with packing            150.0  15.04x",
   ]
+}
+
+// Laps of any sizes, with a few stretches of any length and place in which the costs are different.
+fn any_laps() -> List<Lap> {
+  var costs = List.filled(100 + Sim.below(200), (1200, 50, 100))
+  for _ in 0..1 + Sim.below(3) {
+    start = Sim.below(costs.size)
+    cost = (sim.one_of([300, 1500, 90_000]), sim.one_of([50, 700]), sim.one_of([100, 130, 4000]))
+    for edit one in costs[start..].first_items(sim.one_of([1, 2, 12, 60])) { one = cost }
+  }
+
+  costs.map(((plain, packing, checking)) => {
+    snapshots = sim.one_of([256, 256, 256, 40, 1])
+    Lap {
+      snapshots,
+      plain_ns: snapshots * plain,
+      packing_ns: snapshots * packing,
+      checking_ns: snapshots * checking,
+    }
+  })
+}
+
+test "each time is the average over all the snapshots, wherever the cost lies" (_seed: u8) {
+  laps = any_laps()
+  times = from_laps(laps) else panic("there are enough laps")
+  count = F64(laps.sum(lap => lap.snapshots))
+  expect times.plain.median() == F64(laps.sum(lap => lap.plain_ns)) / count
+  expect times.compiled.median() == F64(laps.sum(lap => lap.checking_ns)) / count
+  expect times.with_packing.median()
+    == F64(laps.sum(lap => lap.packing_ns + lap.checking_ns)) / count
 }
