@@ -20,6 +20,7 @@ None.
 14. Every fact in a brief reason is in the full reason too, with the same value and in the same order.
 15. In a recording that's accepted, every line that isn't blank is a row of its own, or lies within the lines that a warning gives.
 16. Nothing on the lines after a runbook's first mistake changes the message.
+17. `bench` compares every step on every snapshot, and every snapshot counts alike toward its times.
 
 ## Other rules
 - One mistake in either file, or one refused precondition, stops the run before any answer is printed. The message gives the line of the first, and the runbook's come before the recording's.
@@ -40,8 +41,7 @@ None.
 - A row's length isn't limited, and a quoted cell may span lines. The warnings for such rows aren't limited either. They also come before a refusal that isn't for a mistake in the recording, such as of a label that isn't there.
 - Control characters in a name or a label are printed as U+FFFD.
 - `bench` refuses a runbook with no steps, or a file with no snapshots. `check` accepts both.
-- `bench` compares and times every snapshot. It times each snapshot of a long recording once, and shares them out among 25 rounds. It goes over the whole of a short one in each round. Each time that it prints is the median of the rounds.
-- A speedup is the ratio of the two median times. `bench` says when it's within the noise, and gives none if a time is too short to measure.
+- A speedup is the ratio of the two times that are printed. `bench` says when it's within the noise, and gives none if a time is too short to measure.
 - `explain` takes the last snapshot, or the last with the label that `--at` gives. It shows every step, or those that `--step` names, once each and in the runbook's order.
 - `explain` matches a label or a name whole, as `check` prints it. So a control character is asked for as U+FFFD, and steps whose names print alike are shown together. What follows `--at` or `--step` may be empty or begin with a dash.
 - `explain` reads both files whole, with `check`'s refusals and warnings, even for steps that it doesn't show. Only then does it refuse a name or a label that isn't there, or a recording with no snapshots. The message gives the first missing name, or else the label. A runbook with no steps gets just the label.

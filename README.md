@@ -36,6 +36,19 @@ more in a runbook with over 64 facts, as that needs several pairs. Neither count
 compiling, or turning the compiled answers from bits into a list. Both evaluators answer every step
 of every snapshot afresh.
 
+Each time is an average over the whole recording, in which every snapshot counts alike. `bench` goes
+over the recording once, on all the cores, in laps of up to 256 snapshots, and adds up the laps. A
+lap that takes over twice as long for each snapshot as one beside it is timed again, up to three
+times. If it then takes under half as long, it was interrupted, and the new time stands. Otherwise
+it's a costly stretch, and keeps its first time.
+
+A recording of under 100 laps is instead gone over whole, on one core, in each of up to 25 rounds.
+Each time is then the median of the rounds' averages.
+
+A speedup is `within the noise` if the two times are within 5% of each other, or are closer than the
+rounds, or laps side by side, tend to be. It's `too quick to measure` if reading the clock could
+account for half of a time.
+
 The exit code is 1 if answers disagree, 2 for bad input, 3 if output was lost and 141 if its reader
 went away, as with `| head`. Otherwise it's 0, whatever the answers are.
 

@@ -20,15 +20,65 @@ const rounds = 25
 // How long a few snapshots in a row took.
 pub data Lap { snapshots: Size, plain_ns: Int, packing_ns: Int, checking_ns: Int }
 
-const min_laps_per_round = 4
+fn Lap.total_ns(self) -> Int { @plain_ns + @packing_ns + @checking_ns }
+
+const min_laps = 100
 
 // The most that reading the clock, and its resolution, may add to a lap.
 const lap_overhead_ns = 100.0
 
-// Deals the laps out to the rounds in turn, so that each round has some from all through the
-// recording. Returns none if there are too few for that.
+// A lap's time for one snapshot, to compare with another's. The overhead keeps it above zero.
+fn pace(lap: Lap, time_of: fn(Lap) -> Int) -> F64 {
+  (F64(time_of(lap)) + lap_overhead_ns) / F64(lap.snapshots)
+}
+
+// Times that are further apart than this differ by an interruption or by their work.
+const max_jitter = 2.0
+
+// On a busy machine, a lap may be interrupted again when it's retimed.
+const max_retimings = 3
+const retiming_budget_ns = 250_000_000
+
+// An interruption and a brief, costly stretch both make a lap stand out from its neighbors. But
+// only the stretch is still there when the lap is timed again, which `retime` does for the laps at
+// the positions that it's given.
+pub fn drop_interruptions(edit laps: [Lap], retime: fn([Size]) -> List<Lap>) {
+  var spent_ns = 0
+  for _ in 0..max_retimings {
+    suspects = List<Size>.filled_by(laps.size, at => at).filter(at => stands_out(laps, at))
+    if suspects.is_empty() or spent_ns > retiming_budget_ns { return }
+
+    for at, again in retime(suspects) {
+      edit lap = laps[suspects[at]]
+      lap.plain_ns = uninterrupted(lap.plain_ns, again.plain_ns)
+      lap.packing_ns = uninterrupted(lap.packing_ns, again.packing_ns)
+      lap.checking_ns = uninterrupted(lap.checking_ns, again.checking_ns)
+      spent_ns += again.total_ns()
+    }
+  }
+}
+
+fn stands_out(laps: [Lap], at: Size) -> Bool {
+  laps[max(at - 1, 0)..].first_items(if at == 0 { 2 } else { 3 }).any(other => {
+    is_far_slower(laps[at], other, lap => lap.plain_ns)
+      or is_far_slower(laps[at], other, lap => lap.checking_ns)
+      or is_far_slower(laps[at], other, lap => lap.packing_ns + lap.checking_ns)
+  })
+}
+
+fn is_far_slower(lap: Lap, other: Lap, time_of: fn(Lap) -> Int) -> Bool {
+  pace(lap, time_of) > max_jitter * pace(other, time_of)
+}
+
+// Always taking the quicker time would favor the laps that are retimed, which are the costly ones.
+fn uninterrupted(first_ns: Int, again_ns: Int) -> Int {
+  if F64(first_ns) > max_jitter * F64(again_ns) { again_ns } else { first_ns }
+}
+
+// Each time is the laps' total, divided by the number of their snapshots. Returns none if there
+// are too few laps for that to be steady.
 pub fn from_laps(laps: [Lap]) -> Times? {
-  if laps.size < rounds * min_laps_per_round { return none }
+  if laps.size < min_laps { return none }
   Times {
     plain: case_of(plain_name, laps, lap => lap.plain_ns),
     compiled: case_of(compiled_name, laps, lap => lap.checking_ns),
@@ -36,19 +86,21 @@ pub fn from_laps(laps: [Lap]) -> Times? {
   }
 }
 
+// A Case's time is the median of its rounds, and its noise is their spread. Here there's only one
+// pass, so the rounds lie in pairs on either side of its average, each pair as far from it as some
+// lap is from the next.
 fn case_of(name: Str, laps: [Lap], time_of: fn(Lap) -> Int) -> timing.Case {
-  samples_ns = List.filled_by(rounds, round => {
-    var time = 0, snapshots = 0
-    for at in round..laps.size by rounds {
-      time += time_of(laps[at])
-      snapshots += laps[at].snapshots
-    }
+  snapshots = F64(laps.sum(lap => lap.snapshots))
+  average = F64(laps.sum(time_of)) / snapshots
+  var samples_ns: List<F64> = [average]
+  for pair in 0..rounds / 2 {
+    at = pair * laps.size / (rounds / 2)
+    change = pace(laps[min(at + 1, laps.size - 1)], time_of) / pace(laps[at], time_of)
+    jitter = if 1.0 / max_jitter <= change <= max_jitter { change } else { 1.0 }
+    samples_ns.extend([average * jitter, average / jitter])
+  }
 
-    F64(time) / F64(snapshots)
-  })
-
-  overhead_ns = lap_overhead_ns * F64(laps.size) / F64(laps.sum(lap => lap.snapshots))
-  timing.Case { name, samples_ns, overhead_ns }
+  timing.Case { name, samples_ns, overhead_ns: lap_overhead_ns * F64(laps.size) / snapshots }
 }
 
 // A timed call returns the answer at `returned_step`, or the compiled answers at `returned_word`.

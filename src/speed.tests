@@ -30,8 +30,10 @@ expect from_laps(steady_laps(99)) is none
 
 test "laps give the time for one snapshot, and one that's interrupted doesn't count" {
   var laps = steady_laps(each(100, 113))
-  laps[7].checking_ns = 5_000_000
   laps.push(Lap { snapshots: 1, plain_ns: 1200, packing_ns: 50, checking_ns: 100 })
+  undisturbed = laps
+  laps[7].checking_ns = 5_000_000
+  drop_interruptions(edit laps, suspects => suspects.map(at => undisturbed[at]))
   expect from_laps(laps)?.report().lines() == [
     "evaluator               ns per snapshot  speedup",
     "plain                           1,200.0",
@@ -40,7 +42,7 @@ test "laps give the time for one snapshot, and one that's interrupted doesn't co
   ]
 }
 
-test "every round has laps from all through the recording" {
+test "a stretch at the start of the recording counts for its share" {
   var laps = steady_laps(100)
   for edit lap in laps[..25] { lap.plain_ns = 52_000 }
   expect from_laps(laps)?.plain.median() == 2200.0
@@ -50,6 +52,8 @@ test "every round has laps from all through the recording" {
 test "an incident counts toward the times, though it's all in one stretch" {
   var laps = steady_laps(125)
   for edit lap in laps[31..41] { lap.plain_ns = 144_000 }
+  undisturbed = laps
+  drop_interruptions(edit laps, suspects => suspects.map(at => undisturbed[at]))
   expect from_laps(laps)?.report().lines() == [
     "evaluator               ns per snapshot  speedup",
     "plain                           2,256.0",
@@ -80,10 +84,78 @@ fn any_laps() -> List<Lap> {
 
 test "each time is the average over all the snapshots, wherever the cost lies" (_seed: u8) {
   laps = any_laps()
-  times = from_laps(laps) else panic("there are enough laps")
+
+  // A lap that's retimed may be a little quicker, as the other cores are idle by then.
+  var kept = copy laps
+  drop_interruptions(edit kept, suspects => suspects.map(at => {
+    Lap { ..laps[at], plain_ns: laps[at].plain_ns * 3 / 4 }
+  }))
+
+  times = from_laps(kept) else panic("there are enough laps")
   count = F64(laps.sum(lap => lap.snapshots))
   expect times.plain.median() == F64(laps.sum(lap => lap.plain_ns)) / count
   expect times.compiled.median() == F64(laps.sum(lap => lap.checking_ns)) / count
   expect times.with_packing.median()
     == F64(laps.sum(lap => lap.packing_ns + lap.checking_ns)) / count
+}
+
+fn interrupted(lap: Lap) -> Lap {
+  match Sim.below(3) {
+    0 => Lap { ..lap, plain_ns: 3 * lap.plain_ns + 4_000_000 }
+    1 => Lap { ..lap, packing_ns: 3 * (lap.packing_ns + lap.checking_ns) + 4_000_000 }
+    else => Lap { ..lap, checking_ns: 3 * lap.checking_ns + 4_000_000 }
+  }
+}
+
+test "interruptions are dropped, even if they're together or come again" (_seed: u8) {
+  undisturbed = steady_laps(4 + Sim.below(100))
+  var laps = copy undisturbed, is_busy = Sim.below(2) == 0
+  for edit lap in laps[Sim.below(laps.size)..].first_items(1 + Sim.below(2)) {
+    lap = interrupted(lap)
+  }
+
+  drop_interruptions(edit laps, suspects => {
+    was_busy = replace(edit is_busy, false)
+    suspects.map(at => if was_busy { interrupted(undisturbed[at]) } else { undisturbed[at] })
+  })
+
+  expect laps == undisturbed
+}
+
+test "a steady recording isn't retimed, and a slow one that isn't steady only once" {
+  var laps = steady_laps(100), retimed = List<Size>()
+  for is_steady in [true, false] {
+    if not is_steady { laps[40].plain_ns = 1_000_000_000 }
+    same = laps
+    drop_interruptions(edit laps, suspects => {
+      retimed.extend(suspects)
+      suspects.map(at => same[at])
+    })
+  }
+
+  expect retimed == [40]
+}
+
+// The compiled form takes 1,000 ns in every lap.
+fn speedup_for(plain_ns: fn(Int) -> Int) -> Text {
+  laps = List.filled_by(120, at => {
+    Lap { snapshots: 10, plain_ns: plain_ns(at), packing_ns: 0, checking_ns: 1000 }
+  })
+
+  times = from_laps(laps) else panic("there are enough laps")
+  speedup(times.compiled, times.plain)
+}
+
+test "a speedup is within the noise if it's slight, or the laps vary by more" {
+  expect speedup_for(_ => 1040) == "1.04x, within the noise"
+  expect speedup_for(_ => 1200) == "1.20x"
+  expect speedup_for(at => if at % 2 == 0 { 1000 } else { 1400 }) == "1.20x, within the noise"
+  expect speedup_for(at => if at % 2 == 0 { 2500 } else { 3500 }) == "3.00x"
+  expect speedup_for(_ => 150) == "too quick to measure"
+}
+
+test "an incident isn't taken for noise, and counts toward whether a speedup is" {
+  expect speedup_for(at => if at == 10 { 121_000 } else { 1000 }) == "2.00x"
+  expect speedup_for(at => if at % 2 == 0 { 500 } else { 3500 }) == "2.00x"
+  expect speedup_for(at => if at == 10 { 60_500 } else { 500 }) == "1.00x, within the noise"
 }

@@ -2,7 +2,7 @@
 import cores
 import ./audit { Findings }
 import ./changes { Changes }
-import ./checker { Checker, steps_are_counted }
+import ./checker { Checker, Workspace, steps_are_counted }
 import ./circuit { Levels }
 import ./condition { meaning }
 import ./masks { Masks }
@@ -57,15 +57,46 @@ pub fn run(steps: [Step], checker: Checker, recorded: Recording) -> Outcome {
     findings.add(found)
   }
 
-  times = speed.from_laps(laps) else speed.by_repeating(trees, checker, recorded.snapshots())
-  Outcome { times, findings }
+  Outcome { times: times_of(laps, recorded, trees, checker), findings }
+}
+
+fn times_of(take laps: List<Lap>, recorded: Recording, steps: [Tree], checker: Checker) -> Times {
+  starts = lap_starts(recorded.segments, steps.size)
+  speed.drop_interruptions(edit laps, suspects => cores.map(suspects, at => {
+    retime(recorded.segments[starts[at].segment], starts[at].snapshot, steps, checker)
+  }))
+
+  speed.from_laps(laps) else speed.by_repeating(steps, checker, recorded.snapshots())
 }
 
 // A lap is long enough that reading the clock doesn't count, and short enough to stay in the cache.
 fn lap_size(step_count: Size) -> Size { ((1 << 15) / max(step_count, 1)).clamp(1, 256) }
 
+data LapStart { segment: Size, snapshot: Size }
+
+// Where each of the laps that `run_on` times begins.
+fn lap_starts(segments: [Segment], step_count: Size) -> List<LapStart> {
+  var starts = List<LapStart>()
+  for at, segment in segments {
+    for snapshot in 0..segment.count by lap_size(step_count) {
+      starts.push(LapStart { segment: at, snapshot })
+    }
+  }
+
+  starts
+}
+
 // One snapshot of a lap, with room for all that's worked out from it.
 data Slot { truths: List<Truth>, masks: List<Masks>, plain: List<Truth>, levels: List<Levels> }
+
+fn Slot.new(truths: [Truth], step_count: Size, blank: Workspace) -> Slot {
+  Slot {
+    truths: copy truths,
+    masks: blank.masks,
+    plain: List.filled(step_count, Truth.unknown),
+    levels: blank.levels,
+  }
+}
 
 // Whether `findings` has just the steps that disagree in the first `count` of these snapshots.
 spec fn are_found(
@@ -95,12 +126,8 @@ fn run_on(segment: Segment, steps: [Tree], checker: Checker) -> (List<Lap>, Find
   blank = checker.workspace()
   var carries = copy blank.carries, levels = copy blank.levels, truths = copy segment.start
   var compiled = checker.answers(levels), scratch = Changes.new()
-  var slots = List.filled(min(lap_size(steps.size), segment.count), Slot {
-    truths,
-    masks: blank.masks,
-    plain: List.filled(steps.size, Truth.unknown),
-    levels,
-  })
+  var slots =
+    List.filled(min(lap_size(steps.size), segment.count), Slot.new(truths, steps.size, blank))
 
   proof steps_are_counted(checker)
   var changes = segment.change_reader(), laps = List<Lap>(), findings = Findings.new(), done = 0
@@ -132,6 +159,31 @@ fn run_on(segment: Segment, steps: [Tree], checker: Checker) -> (List<Lap>, Find
   }
 
   (laps, findings)
+}
+
+// Times the lap that begins at the snapshot `start` once more.
+fn retime(segment: Segment, start: Size, steps: [Tree], checker: Checker) -> Lap {
+  var lap = lap_at(segment, start, steps.size, checker), blank = checker.workspace()
+  time_lap(edit lap, steps, checker, edit blank.carries)
+}
+
+fn lap_at(segment: Segment, start: Size, step_count: Size, checker: Checker) -> List<Slot> {
+  require start < segment.count
+  claim result.size == min(lap_size(step_count), segment.count - start)
+  claim every at, slot in result { slot.truths == segment.truths[start + at] }
+
+  blank = checker.workspace()
+  var changes = segment.change_reader(), truths = copy segment.start, lap = List<Slot>()
+  for done in 0..min(start + lap_size(step_count), segment.count) {
+    invariant changes.snapshots == segment.truths
+      and changes.done() == done
+      and truths == changes.truths()
+
+    changes.advance(edit truths)
+    if done >= start { lap.push(Slot.new(truths, step_count, blank)) }
+  }
+
+  lap
 }
 
 // Answers each slot's snapshot both ways.

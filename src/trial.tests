@@ -30,3 +30,28 @@ test "a disagreement is found in whichever lap or segment it's in" {
     "  stop: in 1 snapshot, first at {odd_row} (plain false, compiled true)",
   ]
 }
+
+// Each reading is `tick_ns` after the last, and one of them is a second late.
+shared type TickingClock { tick_ns: Int, late_reading: Int, readings: Int = 0 }
+
+TickingClock is FineClock {
+  fn nanos(edit self) -> Int {
+    @readings += 1
+    @readings * @tick_ns + if @readings > @late_reading { 1_000_000_000 } else { 0 }
+  }
+}
+
+fn times_for(row_count: Size, capacity: Size) -> Times {
+  book = runbook.parse("page: a")
+  recorded = recording.parse("t,a\n{"1,true\n".repeat(row_count)}", book.fact_names, capacity)
+  run(book.steps, Checker.compile(book.preconditions()), recorded).times
+}
+
+// 40 segments of three laps each.
+test "every lap is timed, and one that's held up is timed again" {
+  with FineClock = TickingClock { tick_ns: 600_000, late_reading: each(1, 6, 11, 200, 479) } {
+    times = times_for(40 * 600, 600)
+    expect [times.plain, times.compiled, times.with_packing].map(case => case.median())
+      == [3000.0, 3000.0, 6000.0]
+  }
+}
