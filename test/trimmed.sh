@@ -2,19 +2,25 @@
 # Has the built program, $PROGRAM, time costly steps on a recording, and on shorter ones like it.
 set -eu
 
-awk 'function pick(n) { seed = seed * 16807 % 2147483647; return seed % n }
-BEGIN {
-  seed = 1
-  for (s = 0; s < 128; s++) {
-    printf "s%d: ", s > "book"
-    for (i = 0; i < 256; i++) printf "%s(f%d or f%d)", (i ? " and " : ""), pick(60), pick(60) > "book"
-    print "" > "book"
-  }
-
+awk 'BEGIN {
   for (f = 0; f < 60; f++) { names = names ",f" f; cells = cells ",true" }
-  print "time" names > "facts.csv"
-  for (row = 0; row < 26000; row++) print row cells > "facts.csv"
-}'
+  print "time" names
+  for (row = 0; row < 26000; row++) print row cells
+}' > facts.csv
+
+# Writes a runbook of $1 steps, each an `and` of $2 pairs.
+write_book() {
+  awk -v steps="$1" -v pairs="$2" '
+  function pick(n) { seed = seed * 16807 % 2147483647; return seed % n }
+  BEGIN {
+    seed = 1
+    for (s = 0; s < steps; s++) {
+      printf "s%d: ", s
+      for (i = 0; i < pairs; i++) printf "%s(f%d or f%d)", (i ? " and " : ""), pick(60), pick(60)
+      print ""
+    }
+  }' > book
+}
 
 # Prints the seconds that bench takes on the first $1 rows.
 seconds_for() {
@@ -24,11 +30,25 @@ seconds_for() {
   echo $(($(date +%s) - start))
 }
 
-# This counts whole seconds, and other scripts run beside it, so it allows for both.
-longest=$(seconds_for 26000)
-for rows in 24000; do
-  taken=$(seconds_for $rows)
-  echo "$rows rows took $taken s, and 26000 took $longest s"
-  [ "$taken" -le $((2 * longest + 3)) ]
-  grep -Eq '^compiled +[0-9,.]+  [0-9.]+x' out
-done
+# Compares each of these lengths with the first, which is the longest. This counts whole seconds,
+# and other scripts run beside it, so it allows for both.
+compare_lengths() {
+  longest=$(seconds_for "$1")
+  for rows in "$@"; do
+    [ "$rows" != "$1" ] || continue
+    taken=$(seconds_for "$rows")
+    echo "$rows rows took $taken s, and $1 took $longest s"
+    [ "$taken" -le $((2 * longest + 3)) ]
+    grep -Eq '^compiled +[0-9,.]+  [0-9.]+x$' out
+  done
+}
+
+write_book 128 256
+compare_lengths 26000 1 100 400 1500 6000 24000
+
+# One long step, and then many steps, for which a lap has only a few snapshots.
+write_book 1 30000
+compare_lengths 26000 256 257 3000 12000
+
+write_book 4096 32
+compare_lengths 1000 8 100 790
