@@ -42,8 +42,9 @@ lap that takes over twice as long for each snapshot as one beside it is timed ag
 times. If it then takes under half as long, it was interrupted, and the new time stands. Otherwise
 it's a costly stretch, and keeps its first time.
 
-A recording of under 100 laps is instead gone over whole, on one core, in each of up to 25 rounds.
-Each time is then the median of the rounds' averages.
+If that pass had under 100 laps, and was so quick that repeating it takes under a second, `bench`
+goes over the whole recording again, on one core, in each of up to 25 rounds. Each time is then the
+median of the rounds' averages. So trimming a recording adds at most about a second.
 
 A speedup is `within the noise` if the two times are within 5% of each other, or are closer than the
 rounds, or laps side by side, tend to be. It's `too quick to measure` if reading the clock could
@@ -237,7 +238,7 @@ cells.
   slow model's, with and without `--brief`, and its answers with `check`'s, on generated files.
 - The wording of messages, including the names of a refused step and of those that disagree. The
   latter is tried with a checker that's wrong on purpose.
-- The timing.
+- The timing: that every snapshot counts alike, that interruptions don't, and how long `bench` takes.
 - That nothing else panics or runs out of stack, and that every loop ends.
 
 ## What's checked as it runs

@@ -22,8 +22,6 @@ pub data Lap { snapshots: Size, plain_ns: Int, packing_ns: Int, checking_ns: Int
 
 fn Lap.total_ns(self) -> Int { @plain_ns + @packing_ns + @checking_ns }
 
-const min_laps = 100
-
 // The most that reading the clock, and its resolution, may add to a lap.
 const lap_overhead_ns = 100.0
 
@@ -59,7 +57,10 @@ pub fn drop_interruptions(edit laps: [Lap], retime: fn([Size]) -> List<Lap>) {
 }
 
 fn stands_out(laps: [Lap], at: Size) -> Bool {
-  laps[max(at - 1, 0)..].first_items(if at == 0 { 2 } else { 3 }).any(other => {
+  // With no neighbor to go by, a lap is retimed if there's time for that.
+  if laps.size == 1 { return laps[at].total_ns() <= retiming_budget_ns }
+
+  laps[max(at - 1, 0)..min(at + 2, laps.size)].any(other => {
     is_far_slower(laps[at], other, lap => lap.plain_ns)
       or is_far_slower(laps[at], other, lap => lap.checking_ns)
       or is_far_slower(laps[at], other, lap => lap.packing_ns + lap.checking_ns)
@@ -75,10 +76,17 @@ fn uninterrupted(first_ns: Int, again_ns: Int) -> Int {
   if F64(first_ns) > max_jitter * F64(again_ns) { again_ns } else { first_ns }
 }
 
-// Each time is the laps' total, divided by the number of their snapshots. Returns none if there
-// are too few laps for that to be steady.
-pub fn from_laps(laps: [Lap]) -> Times? {
-  if laps.size < min_laps { return none }
+// A few laps give steadier times if they're repeated. But `by_repeating` goes over them at least
+// seven times for each case, on one core, so this keeps it to under a second.
+pub fn is_worth_repeating(laps: [Lap]) -> Bool {
+  round_ns = laps.sum(lap => lap.total_ns() + lap.checking_ns)
+  laps.size < 100 and round_ns <= 75_000_000
+}
+
+// Each time is the laps' total, divided by the number of their snapshots.
+pub fn from_laps(laps: [Lap]) -> Times {
+  require not laps.is_empty()
+
   Times {
     plain: case_of(plain_name, laps, lap => lap.plain_ns),
     compiled: case_of(compiled_name, laps, lap => lap.checking_ns),
@@ -107,8 +115,7 @@ fn case_of(name: Str, laps: [Lap], time_of: fn(Lap) -> Int) -> timing.Case {
 // The optimizer can't see which those are, so it can't skip any.
 data Input { truths: [Truth], masks: List<Masks>, returned_step: Size, returned_word: Size }
 
-// Times a recording that's too short to share out among the rounds, by going over all of it in
-// each.
+// Times a short recording by going over all of it in each round.
 pub fn by_repeating(steps: [Tree], checker: Checker, snapshots: [Snapshot]) -> Times {
   require not steps.is_empty(), not snapshots.is_empty()
 

@@ -26,7 +26,25 @@ fn steady_laps(count: Size) -> List<Lap> {
   List.filled(count, Lap { snapshots: 10, plain_ns: 12_000, packing_ns: 500, checking_ns: 1000 })
 }
 
-expect from_laps(steady_laps(99)) is none
+expect is_worth_repeating(steady_laps(99)) and not is_worth_repeating(steady_laps(100))
+
+test "a few slow laps aren't repeated, and give the times themselves" {
+  slow = Lap { snapshots: 200, plain_ns: 80_000_000, packing_ns: 0, checking_ns: 4_000_000 }
+  laps = List.filled(each(1, 2, 5, 99), slow)
+  expect not is_worth_repeating(laps)
+  expect from_laps(laps).report().lines()[1..3] == [
+    "plain                         400,000.0",
+    "compiled                       20,000.0  20.00x",
+  ]
+}
+
+test "an interruption doesn't stop a short recording from being repeated" {
+  undisturbed = steady_laps(each(1, 2, 99))
+  var laps = copy undisturbed
+  laps[0].checking_ns = 100_000_000
+  drop_interruptions(edit laps, suspects => suspects.map(at => undisturbed[at]))
+  expect is_worth_repeating(laps)
+}
 
 test "laps give the time for one snapshot, and one that's interrupted doesn't count" {
   var laps = steady_laps(each(100, 113))
@@ -34,7 +52,7 @@ test "laps give the time for one snapshot, and one that's interrupted doesn't co
   undisturbed = laps
   laps[7].checking_ns = 5_000_000
   drop_interruptions(edit laps, suspects => suspects.map(at => undisturbed[at]))
-  expect from_laps(laps)?.report().lines() == [
+  expect from_laps(laps).report().lines() == [
     "evaluator               ns per snapshot  speedup",
     "plain                           1,200.0",
     "compiled                          100.0  12.00x",
@@ -45,7 +63,7 @@ test "laps give the time for one snapshot, and one that's interrupted doesn't co
 test "a stretch at the start of the recording counts for its share" {
   var laps = steady_laps(100)
   for edit lap in laps[..25] { lap.plain_ns = 52_000 }
-  expect from_laps(laps)?.plain.median() == 2200.0
+  expect from_laps(laps).plain.median() == 2200.0
 }
 
 // Of these snapshots, 8% cost the plain evaluator twelve times as much.
@@ -54,7 +72,7 @@ test "an incident counts toward the times, though it's all in one stretch" {
   for edit lap in laps[31..41] { lap.plain_ns = 144_000 }
   undisturbed = laps
   drop_interruptions(edit laps, suspects => suspects.map(at => undisturbed[at]))
-  expect from_laps(laps)?.report().lines() == [
+  expect from_laps(laps).report().lines() == [
     "evaluator               ns per snapshot  speedup",
     "plain                           2,256.0",
     "compiled                          100.0  22.56x",
@@ -64,7 +82,7 @@ test "an incident counts toward the times, though it's all in one stretch" {
 
 // Laps of any sizes, with a few stretches of any length and place in which the costs are different.
 fn any_laps() -> List<Lap> {
-  var costs = List.filled(100 + Sim.below(200), (1200, 50, 100))
+  var costs = List.filled(1 + Sim.below(sim.one_of([5, 300])), (1200, 50, 100))
   for _ in 0..1 + Sim.below(3) {
     start = Sim.below(costs.size)
     cost = (sim.one_of([300, 1500, 90_000]), sim.one_of([50, 700]), sim.one_of([100, 130, 4000]))
@@ -91,7 +109,7 @@ test "each time is the average over all the snapshots, wherever the cost lies" (
     Lap { ..laps[at], plain_ns: laps[at].plain_ns * 3 / 4 }
   }))
 
-  times = from_laps(kept) else panic("there are enough laps")
+  times = from_laps(kept)
   count = F64(laps.sum(lap => lap.snapshots))
   expect times.plain.median() == F64(laps.sum(lap => lap.plain_ns)) / count
   expect times.compiled.median() == F64(laps.sum(lap => lap.checking_ns)) / count
@@ -142,7 +160,7 @@ fn speedup_for(plain_ns: fn(Int) -> Int) -> Text {
     Lap { snapshots: 10, plain_ns: plain_ns(at), packing_ns: 0, checking_ns: 1000 }
   })
 
-  times = from_laps(laps) else panic("there are enough laps")
+  times = from_laps(laps)
   speedup(times.compiled, times.plain)
 }
 

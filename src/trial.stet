@@ -66,7 +66,11 @@ fn times_of(take laps: List<Lap>, recorded: Recording, steps: [Tree], checker: C
     retime(recorded.segments[starts[at].segment], starts[at].snapshot, steps, checker)
   }))
 
-  speed.from_laps(laps) else speed.by_repeating(steps, checker, recorded.snapshots())
+  if speed.is_worth_repeating(laps) {
+    speed.by_repeating(steps, checker, recorded.snapshots())
+  } else {
+    speed.from_laps(laps)
+  }
 }
 
 // A lap is long enough that reading the clock doesn't count, and short enough to stay in the cache.

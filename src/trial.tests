@@ -55,3 +55,12 @@ test "every lap is timed, and one that's held up is timed again" {
       == [3000.0, 3000.0, 6000.0]
   }
 }
+
+// Repeating reads the clock far more often than the four times that a lap does.
+test "a recording whose laps are slow is gone over just once, however short it is" {
+  lap_count = each(1, 2, 50, 99, 100)
+  with FineClock = TickingClock { tick_ns: 100_000_000, late_reading: Int.max_value() } {
+    _ = times_for(lap_count * 10, 10)
+    expect FineClock.readings == 4 * lap_count
+  }
+}

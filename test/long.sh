@@ -60,7 +60,7 @@ for file in facts broken; do
   grep -q "$file.csv:$(awk 'END { print NR }' $file.csv): a row has a different number of cells" err
 done
 
-# Three times the steps make enough laps that each snapshot is timed just once.
+# Three times the steps make enough laps that the recording isn't repeated.
 sed '$d' facts.csv > whole.csv
 { cat book; echo; for copy in x y; do sed -n "s/^s/$copy/p" book; done; } > longer.book
 "$PROGRAM" bench longer.book whole.csv > out
