@@ -182,6 +182,8 @@ fn lap_at(segment: Segment, start: Size, step_count: Size, checker: Checker) -> 
     invariant changes.snapshots == segment.truths
       and changes.done() == done
       and truths == changes.truths()
+    invariant lap.size == max(done - start, 0)
+      and every at, slot in lap { slot.truths == segment.truths[start + at] }
 
     changes.advance(edit truths)
     if done >= start { lap.push(Slot.new(truths, step_count, blank)) }
