@@ -40,7 +40,8 @@ Each time is an average over the whole recording, in which every snapshot counts
 over the recording once, on all the cores, in laps of up to 256 snapshots, and adds up the laps. A
 lap that takes over twice as long for each snapshot as one beside it is timed again, up to three
 times. If it then takes under half as long, it was interrupted, and the new time stands. Otherwise
-it's a costly stretch, and keeps its first time.
+it's a costly stretch, and keeps its first time. A recording's only lap is timed again too, unless it
+took over a quarter of a second.
 
 If that pass had under 100 laps, and was so quick that repeating it takes under a second, `bench`
 goes over the whole recording again, on one core, in each of up to 25 rounds. Each time is then the
@@ -238,7 +239,8 @@ cells.
   slow model's, with and without `--brief`, and its answers with `check`'s, on generated files.
 - The wording of messages, including the names of a refused step and of those that disagree. The
   latter is tried with a checker that's wrong on purpose.
-- The timing: that every snapshot counts alike, that interruptions don't, and how long `bench` takes.
+- The timing: that every snapshot counts alike, that a long interruption doesn't count, and how long
+  `bench` takes.
 - That nothing else panics or runs out of stack, and that every loop ends.
 
 ## What's checked as it runs
