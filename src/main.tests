@@ -81,7 +81,7 @@ fn any_columns() -> List<Size> {
   columns
 }
 
-fn any_cell(truth: Truth) -> Text {
+pub fn any_cell(truth: Truth) -> Text {
   word = if truth == :unknown { sim.one_of(["unknown", ""]) } else { truth.word }
   sim.one_of(["{word}", "{word}", "{word}", " {word} ", "\"{word}\""])
 }
@@ -243,7 +243,7 @@ const readme_facts = """
   09:23,false,,true,false,true
   """
 
-fn explained(book: Str, facts: Str, options: [Text]) -> CommandResult {
+pub fn explained(book: Str, facts: Str, options: [Text]) -> CommandResult {
   write_file("book", "{book}\n")
   write_file("facts", "{facts}\n")
   run_command("explain book facts {options.map(option => "'{option}'").join(" ")}")
@@ -450,285 +450,4 @@ test "explain reads both files whole, whatever is chosen" with scenarios {
       stderr: "preconditions: facts has no column for full, so it's always unknown\n",
     }
   })
-}
-
-const reopen = "reopen traffic: db_up and cache_up and queue_up and dns_ok and not frozen"
-const outage = "time,db_up,cache_up,queue_up,dns_ok,frozen\n09:14,false,false,false,false,true"
-
-test "--brief stops a reason after three facts" with scenarios {
-  start = "09:14\n  false    reopen traffic\n           because "
-  first_three = "db_up is false, cache_up is false, queue_up is false"
-  with_tool(() => {
-    expect explained(reopen, outage, ["--brief"])
-      == CommandResult { stdout: "{start}{first_three}\n" }
-    expect explained(reopen, outage, [])
-      == CommandResult { stdout: "{start}{first_three}, dns_ok is false, frozen is true\n" }
-  })
-}
-
-test "--brief goes on past three facts until a reason is enough" with scenarios {
-  book = """
-    go: a and b and c and d
-    stop: (not a or not b or not c or not d) and not e
-    """
-
-  expected = """
-    1
-      true     go
-               because a is true, b is true, c is true, d is true
-      false    stop
-               because a is true, b is true, c is true, d is true
-
-    """
-
-  with_tool(() => {
-    expect explained(book, "t,a,b,c,d,e\n1,true,true,true,true,true", ["--brief"])
-      == CommandResult { stdout: expected }
-  })
-}
-
-test "--brief may stand anywhere after explain, and takes no value" with scenarios {
-  book = "page the on-call: not db_up or dns_ok or disk_full or not cache_up or lagging\n"
-  facts = "time,lagging,cache_up,disk_full,dns_ok,db_up\n09:14,true,false,true,false,false\n"
-  expected = """
-    09:14
-      true     page the on-call
-               because db_up is false, disk_full is true, cache_up is false
-
-    """
-
-  with_tool(() => {
-    write_file("book", book)
-    for words in ["--brief book -", "book --brief -", "book - --brief"] {
-      expect run_command("explain {words}", input: facts) == CommandResult { stdout: expected }
-    }
-
-    expect run_command("explain book - --brief=true", input: facts)
-      == refusal("--brief doesn't take a value (see --help)")
-  })
-}
-
-test "--brief leaves a short reason as it is" with scenarios {
-  book = "three: a and b and c\ntwo: not a or not b\none: a or d\nnone: true"
-  expected = """
-    1
-      true     three
-               because a is true, b is true, c is true
-      false    two
-               because a is true, b is true
-      true     one
-               because a is true
-      true     none
-               whatever the facts are
-
-    """
-
-  with_tool(() => {
-    expect explained(book, "t,a,b,c,d\n1,true,true,true,", ["--brief"])
-      == CommandResult { stdout: expected }
-  })
-}
-
-test "--brief leaves what's waited on, what to find out and the warnings" with scenarios {
-  book = "reopen: p and q and r and s and t\nblocked: p and a and b and c and d"
-  facts = "time,a,b,c,d,p,q,r,s\n1,false,false,false,false,,,unknown,"
-  expected = """
-    1
-      unknown  reopen
-               waits on p, q, r, s, t
-      false    blocked
-               because a is false, b is false, c is false
-
-    find out
-      p: 1 waiting, settles 0 if true, 1 if false
-      q: 1 waiting, settles 0 if true, 1 if false
-      r: 1 waiting, settles 0 if true, 1 if false
-      s: 1 waiting, settles 0 if true, 1 if false
-      t: 1 waiting, settles 0 if true, 1 if false
-
-    """
-
-  with_tool(() => {
-    expect explained(book, facts, ["--brief"]) == CommandResult {
-      stdout: expected,
-      stderr: "preconditions: facts has no column for t, so it's always unknown\n",
-    }
-  })
-}
-
-test "--brief works with --at and --step, and keeps their refusals" with scenarios {
-  book = "wait: up\npromote: (west or up) and fenced and (east or north) and west and quorum"
-  facts = """
-    time,up,west,fenced,east,north,quorum
-    09:14,true,false,false,false,false,false
-    09:20,true,true,true,true,true,true
-    """
-
-  expected = """
-    09:14
-      false    promote
-               because west is false, fenced is false, east is false
-
-    """
-
-  with_tool(() => {
-    expect explained(book, facts, ["--at", "09:14", "--brief", "--step", "promote"])
-      == CommandResult { stdout: expected }
-    expect explained(book, facts, ["--brief", "--at", "9"]) == refusal("there's no snapshot \"9\"")
-    expect explained(book, facts, ["--brief", "--step", "go"]) == refusal("there's no step \"go\"")
-  })
-}
-
-test "--brief shortens the reasons of a runbook with over 64 facts" with scenarios {
-  hosts = List.filled_by(80, at => "h{at + 1}")
-  terms = hosts.map(host => if host == "h70" { "not frozen" } else { host })
-  book = "rack one: {terms[..40].join(" and ")}\nrack two: {terms[40..].join(" and ")}"
-  down = [23, 31, 38, 40, 66, 72, 79, 80]
-  cells = List.filled_by(80, at => "{not down.has(at + 1)}")
-  facts = "time,frozen,{hosts.join(",")}\n09:14,true,{cells.join(",")}"
-  expected = """
-    09:14
-      false    rack one
-               because h23 is false, h31 is false, h38 is false
-      false    rack two
-               because h66 is false, frozen is true, h72 is false
-
-    """
-
-  with_tool(() => {
-    expect explained(book, facts, ["--brief"]) == CommandResult { stdout: expected }
-  })
-}
-
-test "only explain has --brief, and its help gives it" with scenarios {
-  with_tool(() => {
-    expect run_command("{each("check", "bench")} book facts --brief")
-      == refusal("unknown option --brief (see --help)")
-    expect run_command("explain --help").stdout.contains("\n  --brief ")
-  })
-}
-
-// A slow model of `explain`, from the rules in NOTES.md. It has the facts of a condition as they're
-// written, with repeats, and whether each counts in that place.
-fn mentions(condition: Condition, truths: [Truth], is_counted: Bool) -> List<(Size, Bool)> {
-  match condition {
-    :fact(fact) => [(fact, is_counted)]
-    :negation(inner) => mentions(inner, truths, is_counted)
-    :all(parts) | :any(parts) => parts.flat_map(part => {
-      mentions(part, truths, is_counted and part.evaluate(truths) == condition.evaluate(truths))
-    })
-  }
-}
-
-fn counted_facts(condition: Condition, truths: [Truth]) -> List<Size> {
-  all = mentions(condition, truths, true)
-  var facts = List<Size>()
-  for (fact, _) in all {
-    if all.has((fact, true)) { facts.push_unique(fact) }
-  }
-
-  facts
-}
-
-// The first three facts, and one more for as long as the answer would be lost without the others.
-fn brief_facts(condition: Condition, truths: [Truth]) -> List<Size> {
-  facts = counted_facts(condition, truths)
-  for count in 3..facts.size {
-    given = facts[..count]
-    known = List.filled_by(truths.size, at => if given.has(at) { truths[at] } else { :unknown })
-    if condition.evaluate(known) != :unknown { return given }
-  }
-
-  facts
-}
-
-fn modeled_reason(condition: Condition, truths: [Truth], is_brief: Bool) -> Text {
-  facts = if is_brief { brief_facts(condition, truths) } else { counted_facts(condition, truths) }
-  if facts.is_empty() { return "whatever the facts are" }
-  match condition.evaluate(truths) {
-    :unknown => "waits on {facts.map(fact => "f{fact}").join(", ")}"
-    else => "because {facts.map(fact => "f{fact} is {truths[fact].word}").join(", ")}"
-  }
-}
-
-fn modeled_leads(conditions: [Condition], truths: [Truth]) -> Text {
-  unknown = conditions.filter(condition => condition.evaluate(truths) == :unknown)
-  if unknown.is_empty() { return "" }
-
-  var lines = List<(Int, Int, Text, Text)>()
-  for fact in 0..truths.size {
-    waiting = unknown.filter(condition => counted_facts(condition, truths).has(fact))
-    settled = [Truth.yes, :no].map(truth => {
-      supposed = List.filled_by(truths.size, at => if at == fact { truth } else { truths[at] })
-      waiting.count(condition => condition.evaluate(supposed) != :unknown)
-    })
-
-    line = "{waiting.size} waiting, settles {settled[0]} if true, {settled[1]} if false"
-    if waiting.size > 0 { lines.push((-settled.sum(), -waiting.size, "f{fact}", line)) }
-  }
-
-  "\nfind out\n{lines.sorted().map(((_, _, name, line)) => "  {name}: {line}\n").join("")}"
-}
-
-// There are enough facts for f10 to come before f2, and the last has no column.
-const few_facts = 12
-
-fn any_tree(depth: Int) -> Condition {
-  if depth == 0 { return :fact(Sim.below(few_facts)) }
-
-  parts = List.filled_by(sim.one_of([2, 2, 3, 2, 3, 1, 0]), _ => any_tree(Sim.below(depth)))
-  tree: Condition = if Sim.below(2) == 0 { :all(parts) } else { :any(parts) }
-  if Sim.below(4) == 0 { :negation(tree) } else { tree }
-}
-
-test "explain agrees with a slow model, and with check" (_seed: u8) with scenarios {
-  steps = List.filled_by(1 + Sim.below(8), _ => any_tree(Sim.below(5)))
-  book = List.filled_by(steps.size, at => "step {at}: {written(steps[at])}").join("\n")
-  rows = List.filled_by(1 + Sim.below(5), _ => {
-    ("t{Sim.below(3)}", List.filled_by(few_facts - 1, _ => sim.one_of(Truth.all)))
-  })
-
-  var facts = "t{List.filled_by(few_facts - 1, fact => ",f{fact}").join("")}"
-  for (label, cells) in rows { facts.add("\n{label},{cells.map(any_cell).join(",")}") }
-
-  named = List.filled_by(sim.one_of([0, 0, 1, 4]), _ => Sim.below(steps.size))
-  var options = List<Text>(), row = rows.size - 1
-  for at in named { options.extend(["--step", "step {at}"]) }
-  if Sim.below(2) == 0 {
-    label = sim.one_of(rows).0
-    options.extend(["--at", label])
-    while rows[row].0 != label { row -= 1 }
-  }
-
-  truths = rows[row].1 + [Truth.unknown]
-  shown = List.filled_by(steps.size, at => at).filter(at => named.is_empty() or named.has(at))
-  with_tool(() => {
-    for is_brief in [false, true] {
-      outcome = explained(book, facts, if is_brief { options + ["--brief"] } else { options })
-      checked = run_command("check book facts")
-      lines = checked.stdout.lines()[row * (steps.size + 1)..]
-      expected = "{lines[0]}\n"
-        + shown
-          .map(at => "{lines[1 + at]}\n           {modeled_reason(steps[at], truths, is_brief)}\n")
-          .join("")
-        + modeled_leads(shown.map(at => steps[at]), truths)
-
-      expect outcome == CommandResult { stdout: expected, stderr: checked.stderr }
-    }
-  })
-}
-
-// Here the facts are mostly true, so that reasons are long, and often need more than three.
-test "brief reasons agree with the slow model" (_seed: u8) {
-  truths = List.filled_by(few_facts, _ => sim.one_of([Truth.yes, :yes, :yes, :yes, :no, :unknown]))
-  steps = List.filled_by(20, _ => any_tree(3 + Sim.below(3)))
-  book = Runbook {
-    steps: steps.map(precondition => Step { name: "step", line: 1, precondition }),
-    fact_names: Set.of(List.filled_by(few_facts, fact => "f{fact}")),
-  }
-
-  lines = explanation.report(book, Snapshot { label: "now", truths }, true).lines()
-  for at, step in steps {
-    expect lines[2 + 2 * at].trim() == modeled_reason(step, truths, true)
-  }
 }
