@@ -1,0 +1,103 @@
+// What `check` prints.
+import sim
+import server/scenarios { CommandResult, run_command, write_file }
+import ../condition { Condition }
+import ../helpers { written }
+import ../main { any_cell, incident, run_on_warning, with_files, with_tool }
+import ../truth { Truth }
+
+const incident_answers = """
+  09:00
+    false    page
+    false    promote
+  09:14
+    true     page
+    unknown  promote
+
+  """
+
+test "check answers for every step of every snapshot" with scenarios {
+  with_tool(() => {
+    expect run_command("check book facts") == CommandResult { stdout: incident_answers }
+    expect run_command("check book -", input: incident)
+      == CommandResult { stdout: incident_answers }
+  })
+}
+
+test "a fact that's cut off is unknown, and so is that fact or its opposite" with scenarios {
+  with_tool(() => {
+    write_file("book", "either: fenced or not fenced\nup: disk\n")
+    write_file("facts", "time,disk,fenced\n09:00,true,false\n09:01,true,")
+    expect run_command("check book facts") == CommandResult {
+      stdout: "09:00\n  true     either\n  true     up\n09:01\n  unknown  either\n  true     up\n",
+    }
+  })
+}
+
+test "a name or a label can't forge a line of output" with scenarios {
+  with_tool(() => {
+    write_file("odd", "a\u{1b}[2Kb: false")
+    expect run_command("check odd -", input: "t\n\"now\n  true\"\n") == CommandResult {
+      stdout: "now\u{fffd}  true\n  false    a\u{fffd}[2Kb\n",
+      stderr: run_on_warning("-", 2, 3),
+    }
+
+    // The fast reader takes a row only if it has a line ending.
+    expect run_command("check odd -", input: "t\n\u{a0}\u{a0}true     a{each("\n", "")}")
+      == CommandResult { stdout: "true     a\n  false    a\u{fffd}[2Kb\n" }
+  })
+}
+
+// Forty steps name enough of these facts to need two pairs of masks.
+const fact_count = 90
+
+fn any_fact() -> Condition { :fact(Sim.below(fact_count)) }
+
+fn any_precondition() -> Condition {
+  :any([
+    :all([any_fact(), :negation(any_fact())]),
+    :all([any_fact(), :any([any_fact(), any_fact()])]),
+  ])
+}
+
+// Most of the facts, in any order.
+fn any_columns() -> List<Size> {
+  var columns = List<Size>()
+  for fact in 0..fact_count {
+    if Sim.below(8) > 0 { columns.insert(Sim.below(columns.size + 1), fact) }
+  }
+
+  columns
+}
+
+// The proofs cover the parts, so this is about how they're joined. The expected answers are worked
+// out from the truths that were drawn, with no reader, and the fact fN is always the Nth. The
+// program numbers facts as the runbook names them, and the columns come in a third order.
+test "check prints what the drawn truths give each step" (_seed: u8) with scenarios {
+  steps = List.filled_by(sim.one_of([1, 5, 40]), _ => any_precondition())
+  columns = any_columns()
+  var book = "", facts = "t,note{columns.map(fact => ",f{fact}").join("")}\n", expected = ""
+  for at, step in steps { book.add("step {at}: {written(step)}\n") }
+
+  var truths = List.filled(fact_count, Truth.unknown), cells = columns.map(_ => Text.new())
+  for row in 0..1 + Sim.below(8) {
+    for _ in 0..if row == 0 { 200 } else { sim.one_of([0, 1, 3, 30]) } {
+      at = Sim.below(columns.size)
+      truths[columns[at]] = sim.one_of(Truth.all)
+      cells[at] = any_cell(truths[columns[at]])
+    }
+
+    // A line break leaves the rest of the file to the general reader.
+    note = sim.one_of(["", "", "", "true", "true", "\"a,b\"", "\"a\nb\""])
+    facts.add("row {row},{note},{cells.join(",")}\n")
+    expected.add("row {row}\n")
+    for at, step in steps {
+      expected.add("  {step.evaluate(truths).word.pad_end(7)}  step {at}\n")
+    }
+  }
+
+  with_files(book, facts, () => {
+    outcome = run_command("check book facts")
+    expect outcome.stdout == expected and outcome.exit_code == 0
+  })
+}
