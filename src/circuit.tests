@@ -1,4 +1,4 @@
-import ./helpers { with_few_facts }
+import ./helpers { assignments_of_four_facts, with_few_facts }
 import ./masks { pack }
 import ./runbook
 import ./truth { Fact }
@@ -23,8 +23,7 @@ fn gate_count(precondition: Str) -> Int {
 
 fn expect_agreement_on_four_facts(conditions: [Condition]) {
   circuit = Circuit.compile(conditions, [2, 0, 3, 1])
-  for number in 0..81 {
-    snapshot = [1, 3, 9, 27].map(place => Truth.all[number / place % 3])
+  for snapshot in assignments_of_four_facts() {
     expect answers_of(circuit, snapshot)
       == conditions.map(condition => condition.evaluate(snapshot))
   }

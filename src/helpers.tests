@@ -1,5 +1,9 @@
+// Generators and builders that the tests of several modules share.
+import arrays
 import sim
 import ./condition { Condition }
+import ./segment { Segment, Snapshot, Writer }
+import ./truth { Truth }
 
 // Renumbers the facts of a generated condition so that they're below `count`, and often repeat.
 pub fn with_few_facts(condition: Condition, count: Int) -> Condition {
@@ -11,16 +15,48 @@ pub fn with_few_facts(condition: Condition, count: Int) -> Condition {
   }
 }
 
+// Each of the 81 ways for four facts to be true, false or unknown.
+pub fn assignments_of_four_facts() -> List<[Truth; 4]> {
+  List.filled_by(81, number => arrays.map([1, 3, 9, 27], place => Truth.all[number / place % 3]))
+}
+
+// It names up to five of the first `fact_count` facts.
+pub fn any_precondition(fact_count: Size) -> Condition {
+  facts = List.filled_by(5, _ => Condition.fact(Sim.below(fact_count)))
+  :any([:all([facts[0], :negation(facts[1])]), :all([facts[2], :any([facts[3], facts[4]])])])
+}
+
 // Writes a condition as a runbook would, with the facts named f0, f1 and so on.
-pub fn written(condition: Condition) -> Text {
+pub fn text_of(condition: Condition) -> Text {
   match condition {
     :fact(fact) => "f{fact}"
-    :negation(inner) => "not {written(inner)}"
+    :negation(inner) => "not {text_of(inner)}"
     :all([]) => "true"
     :any([]) => "false"
-    :all(parts) => "({parts.map(part => written(part)).join(" and ")})"
-    :any(parts) => "({parts.map(part => written(part)).join(" or ")})"
+    :all(parts) => "({parts.map(part => text_of(part)).join(" and ")})"
+    :any(parts) => "({parts.map(part => text_of(part)).join(" or ")})"
   }
+}
+
+// A runbook's line with 65 facts, which is one more than the masks hold.
+pub fn wide_step(operator: Str) -> Text {
+  "wide: {List.filled_by(65, fact => "f{fact}").join(" {operator} ")}"
+}
+
+pub fn segments_of(snapshots: [Snapshot], fact_count: Size, capacity: Size) -> List<Segment> {
+  var writer = Writer.new(fact_count, capacity)
+  for snapshot in snapshots {
+    for fact, truth in snapshot.truths { writer.set(fact, truth) }
+    writer.end_snapshot(snapshot.label)
+  }
+
+  writer.finish()
+}
+
+// One of the ways that a cell may give this truth.
+pub fn any_spelling_of(truth: Truth) -> Text {
+  word = if truth == :unknown { sim.one_of(["unknown", ""]) } else { truth.word }
+  sim.one_of(["{word}", "{word}", "{word}", " {word} ", "\"{word}\""])
 }
 
 pub const csv_facts = Set.of(List.filled_by(40, i => "f{i}"))
@@ -45,11 +81,12 @@ pub fn any_csv() -> Text {
     if Sim.below(8) == 0 { "note{at}" } else { "f{39 - at}" }
   })
 
-  var text = "t{names.map(name => ",{name}").join("")}\n", cells = names.map(name => any_cell(name))
+  var text = "t{names.map(name => ",{name}").join("")}\n"
+  var cells = names.map(name => any_cell_under(name))
   for row in 0..Sim.below(12) {
     for _ in 0..min(sim.one_of([0, 1, 2, 20]), names.size) {
       at = Sim.below(names.size)
-      cells[at] = any_cell(names[at])
+      cells[at] = any_cell_under(names[at])
     }
 
     label = if Sim.below(4) == 0 { sim.one_of(free_texts) } else { "09:{row}" }
@@ -60,7 +97,7 @@ pub fn any_csv() -> Text {
   text
 }
 
-fn any_cell(column: Str) -> Text {
+fn any_cell_under(column: Str) -> Text {
   if column.starts_with("note") { return sim.one_of(free_texts) }
   if Sim.below(8) == 0 { sim.one_of(odd_cells) } else { sim.one_of(usual_cells) }
 }

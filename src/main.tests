@@ -1,8 +1,6 @@
 // Runs the real main on a simulated machine, for the tests in scenes/. The tests here are of the
 // exit codes that no input can bring about.
-import sim
 import server/scenarios { CommandResult, run_command, start_command, write_file }
-import ./truth { Truth }
 
 const failover = """
   page: not primary_up
@@ -35,11 +33,6 @@ pub fn refusal(message: Str) -> CommandResult {
 
 pub fn run_on_warning(file: Str, first_line: Int, last_line: Int) -> Text {
   "preconditions: {file}:{first_line}: this row runs on to line {last_line}, so check its quotes\n"
-}
-
-pub fn any_cell(truth: Truth) -> Text {
-  word = if truth == :unknown { sim.one_of(["unknown", ""]) } else { truth.word }
-  sim.one_of(["{word}", "{word}", "{word}", " {word} ", "\"{word}\""])
 }
 
 // The simulated clock stands still, so test/run.sh looks at real times.

@@ -1,10 +1,9 @@
-import ./helpers { with_few_facts }
+import ./helpers { assignments_of_four_facts, with_few_facts }
 
 test "a tree gives its condition's answer on every assignment" (generated: Condition) {
   condition = with_few_facts(generated, 4)
   tree = Tree.of(condition)
-  for number in 0..81 {
-    snapshot = [1, 3, 9, 27].map(place => Truth.all[number / place % 3])
+  for snapshot in assignments_of_four_facts() {
     expect tree.evaluate(snapshot) == condition.evaluate(snapshot)
   }
 }

@@ -1,7 +1,7 @@
 import sim
 import ./checker { Checker }
-import ./condition { Condition }
-import ./segment { Snapshot, Writer }
+import ./helpers { any_precondition, segments_of }
+import ./segment { Snapshot }
 import ./tracker { Tracker }
 
 // The plain version, which works out and writes every line afresh.
@@ -25,33 +25,22 @@ fn writes_for(
   capacity: Size,
   write_size: Size,
 ) -> List<Text> {
-  var writer = Writer.new(fact_count, capacity)
-  for snapshot in snapshots {
-    for fact, truth in snapshot.truths { writer.set(fact, truth) }
-    writer.end_snapshot(snapshot.label)
-  }
-
   checker = Checker.compile(steps.map(step => step.precondition))
   tracker = Tracker.new(checker, fact_count)
   var printer = Printer.new(steps, write_size), writes = List<Text>()
-  for segment in writer.finish() {
+  for segment in segments_of(snapshots, fact_count, capacity) {
     printer.print(tracker.history(segment), bytes => writes.push(bytes.utf8_lossy()))
   }
 
   writes
 }
 
-fn any_fact() -> Condition { :fact(Sim.below(fact_count)) }
-
 // Twenty of these name enough facts to need two circuits, with some facts in both.
 fn any_steps(count: Size) -> List<Step> {
   List.filled_by(count, line => Step {
     name: "step {line} {"é".repeat(Sim.below(30))}",
     line,
-    precondition: :any([
-      :all([any_fact(), :negation(any_fact())]),
-      :all([any_fact(), :any([any_fact(), any_fact()])]),
-    ]),
+    precondition: any_precondition(fact_count),
   })
 }
 

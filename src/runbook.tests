@@ -1,9 +1,9 @@
 import sim
-import ./helpers { with_few_facts, written }
+import ./helpers { with_few_facts, text_of }
 import ./truth { Truth }
 
 fn reading_of(precondition: Str) -> Text {
-  written(parse("step: {precondition}").steps[0].precondition)
+  text_of(parse("step: {precondition}").steps[0].precondition)
 }
 
 fn problem_in(text: Str) -> Text {
@@ -86,7 +86,7 @@ test "a condition that's written out means the same when it's read" (
   condition = with_few_facts(generated, 4)
 
   // The first step numbers the facts in order.
-  runbook = parse("first: f0 and f1 and f2 and f3\nsecond: {written(condition)}")
+  runbook = parse("first: f0 and f1 and f2 and f3\nsecond: {text_of(condition)}")
   expect runbook.steps[1].precondition.evaluate(snapshot) == condition.evaluate(snapshot)
 }
 
@@ -123,10 +123,10 @@ test "a runbook has just the steps that its author sees, whole, or is refused" (
   }
 
   expect not has_unspaced_comment
-  expect runbook.steps.map(step => (step.name, written(step.precondition))) == seen
+  expect runbook.steps.map(step => (step.name, text_of(step.precondition))) == seen
 }
 
-// How `written` shows these parts once they've been read.
+// How `text_of` shows these parts once they've been read.
 fn grouped(parts: [Text], operator: Str) -> Text {
   if parts.size == 1 { parts[0] } else { "({parts.join(" {operator} ")})" }
 }
@@ -203,7 +203,7 @@ test "a # with space around it ends the precondition, and any other is refused" 
     if meant.has('#') {
       expect problem_in(line).ends_with("a comment needs a space on each side of its \"#\"")
     } else if problem_in("up:{meant}") == "none" {
-      expect written(parse(line).steps[0].precondition) == reading_of(meant)
+      expect text_of(parse(line).steps[0].precondition) == reading_of(meant)
     } else {
       expect parse(line) fails InvalidLine { line: 1, .. }
     }

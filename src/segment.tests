@@ -1,15 +1,7 @@
-fn written(snapshots: [Snapshot], fact_count: Size, capacity: Size) -> List<Segment> {
-  var writer = Writer.new(fact_count, capacity)
-  for snapshot in snapshots {
-    for fact, truth in snapshot.truths { writer.set(fact, truth) }
-    writer.end_snapshot(snapshot.label)
-  }
-
-  writer.finish()
-}
+import ./helpers { segments_of }
 
 fn expect_round_trip(snapshots: [Snapshot], fact_count: Size, capacity: Size) {
-  segments = written(snapshots, fact_count, capacity)
+  segments = segments_of(snapshots, fact_count, capacity)
   expect segments.flat_map(segment => segment.snapshots()) == snapshots
   expect segments.size == snapshots.size.ceil_div(capacity)
 }
@@ -47,7 +39,7 @@ test "a snapshot that's much like the last takes a few bytes" {
     truths: List.filled(60, Truth.unknown),
   })
 
-  segment = written(snapshots, 60, 10)[0]
+  segment = segments_of(snapshots, 60, 10)[0]
   expect segment.changes.size + segment.labels.edits.size < 60
 }
 

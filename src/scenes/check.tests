@@ -1,9 +1,8 @@
 // What `check` prints.
 import sim
 import server/scenarios { CommandResult, run_command, write_file }
-import ../condition { Condition }
-import ../helpers { written }
-import ../main { any_cell, incident, run_on_warning, with_files, with_tool }
+import ../helpers { any_precondition, any_spelling_of, text_of }
+import ../main { incident, run_on_warning, with_files, with_tool }
 import ../truth { Truth }
 
 const incident_answers = """
@@ -51,15 +50,6 @@ test "a name or a label can't forge a line of output" with scenarios {
 // Forty steps name enough of these facts to need two pairs of masks.
 const fact_count = 90
 
-fn any_fact() -> Condition { :fact(Sim.below(fact_count)) }
-
-fn any_precondition() -> Condition {
-  :any([
-    :all([any_fact(), :negation(any_fact())]),
-    :all([any_fact(), :any([any_fact(), any_fact()])]),
-  ])
-}
-
 // Most of the facts, in any order.
 fn any_columns() -> List<Size> {
   var columns = List<Size>()
@@ -74,17 +64,17 @@ fn any_columns() -> List<Size> {
 // out from the truths that were drawn, with no reader, and the fact fN is always the Nth. The
 // program numbers facts as the runbook names them, and the columns come in a third order.
 test "check prints what the drawn truths give each step" (_seed: u8) with scenarios {
-  steps = List.filled_by(sim.one_of([1, 5, 40]), _ => any_precondition())
+  steps = List.filled_by(sim.one_of([1, 5, 40]), _ => any_precondition(fact_count))
   columns = any_columns()
   var book = "", facts = "t,note{columns.map(fact => ",f{fact}").join("")}\n", expected = ""
-  for at, step in steps { book.add("step {at}: {written(step)}\n") }
+  for at, step in steps { book.add("step {at}: {text_of(step)}\n") }
 
   var truths = List.filled(fact_count, Truth.unknown), cells = columns.map(_ => Text.new())
   for row in 0..1 + Sim.below(8) {
     for _ in 0..if row == 0 { 200 } else { sim.one_of([0, 1, 3, 30]) } {
       at = Sim.below(columns.size)
       truths[columns[at]] = sim.one_of(Truth.all)
-      cells[at] = any_cell(truths[columns[at]])
+      cells[at] = any_spelling_of(truths[columns[at]])
     }
 
     // A line break leaves the rest of the file to the general reader.

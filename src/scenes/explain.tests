@@ -1,5 +1,6 @@
 // What `explain` prints, and how its options choose a snapshot and steps.
 import server/scenarios { CommandResult, run_command, write_file }
+import ../helpers { wide_step }
 import ../main { explained, incident, refusal, with_tool }
 
 const readme_book = """
@@ -245,12 +246,11 @@ test "explain reads both files whole, whatever is chosen" with scenarios {
   options: List<Text> = ["--at", "09:00", "--step", "page"]
   book = "page: not up\ntrim: full"
   facts = "time,up\n09:00,false"
-  wide = List.filled_by(65, i => "f{i}").join(" or ")
   with_tool(() => {
     expect explained(book, "time,up,full\n09:00,false,true\n09:05,false,maybe", options)
       == refusal("facts:3: full is \"maybe\", but must be true, false, unknown or empty")
     expect explained("{book} or", facts, options) == refusal("book:2:14: expected a fact")
-    expect explained("{book}\nwide: {wide}", facts, options)
+    expect explained("{book}\n{wide_step("or")}", facts, options)
       == refusal("book:3: \"wide\" names 65 facts, but the masks hold 64")
     expect explained(book, facts, options) == CommandResult {
       stdout: "09:00\n  true     page\n           because up is false\n",

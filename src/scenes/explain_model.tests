@@ -4,8 +4,8 @@ import sim
 import server/scenarios { CommandResult, run_command }
 import ../condition { Condition }
 import ../explanation
-import ../helpers { written }
-import ../main { any_cell, explained, with_tool }
+import ../helpers { any_spelling_of, text_of }
+import ../main { explained, with_tool }
 import ../runbook { Runbook, Step }
 import ../segment { Snapshot }
 import ../truth { Truth }
@@ -84,13 +84,15 @@ fn any_tree(depth: Int) -> Condition {
 
 test "explain agrees with a slow model, and with check" (_seed: u8) with scenarios {
   steps = List.filled_by(1 + Sim.below(8), _ => any_tree(Sim.below(5)))
-  book = List.filled_by(steps.size, at => "step {at}: {written(steps[at])}").join("\n")
+  book = List.filled_by(steps.size, at => "step {at}: {text_of(steps[at])}").join("\n")
   rows = List.filled_by(1 + Sim.below(5), _ => {
     ("t{Sim.below(3)}", List.filled_by(few_facts - 1, _ => sim.one_of(Truth.all)))
   })
 
   var facts = "t{List.filled_by(few_facts - 1, fact => ",f{fact}").join("")}"
-  for (label, cells) in rows { facts.add("\n{label},{cells.map(any_cell).join(",")}") }
+  for (label, cells) in rows {
+    facts.add("\n{label},{cells.map(any_spelling_of).join(",")}")
+  }
 
   named = List.filled_by(sim.one_of([0, 0, 1, 4]), _ => Sim.below(steps.size))
   var options = List<Text>(), row = rows.size - 1

@@ -1,6 +1,7 @@
 // Which files are refused, and with what message. Every command reads them in the same way.
 import sim
 import server/scenarios { CommandResult, run_command, start_command, write_file }
+import ../helpers { wide_step }
 import ../main { incident, refusal, with_tool }
 
 test "bad input gets a message and no answers" with scenarios {
@@ -75,21 +76,19 @@ test "a step's name may have a #, or begin with and or or" with scenarios {
 
 test "a precondition with 65 facts is refused, and no step is answered" with scenarios {
   with_tool(() => {
-    write_file("wide", "fine: up\n\nwide: {List.filled_by(65, i => "f{i}").join(" or ")}")
+    write_file("wide", "fine: up\n\n{wide_step("or")}")
     expect run_command("{each("check", "bench", "explain")} wide facts")
       == refusal("wide:3: \"wide\" names 65 facts, but the masks hold 64")
   })
 }
 
-fn wide_step() -> Text { "wide: {List.filled_by(65, i => "f{i + 1}").join(" and ")}" }
-
 test "a runbook's refusal gives its first mistake, whatever kind comes later" with scenarios {
   too_wide = "\"wide\" names 65 facts, but the masks hold 64"
   (book, message) = each(
-    (concat(["{wide_step()}\nbad: a and\n"]), "book:1: {too_wide}"),
+    (concat(["{wide_step("and")}\nbad: a and\n"]), "book:1: {too_wide}"),
     (concat(["bad: a and\n# caf", [u8(0xe9)], "\n"]), "book:1:11: expected a fact"),
-    (concat(["go: up\n# next\n{wide_step()}\ngo: not up\n"]), "book:3: {too_wide}"),
-    (concat(["go: up\nbad: a and\n{wide_step()}\n"]), "book:2:11: expected a fact"),
+    (concat(["go: up\n# next\n{wide_step("and")}\ngo: not up\n"]), "book:3: {too_wide}"),
+    (concat(["go: up\nbad: a and\n{wide_step("and")}\n"]), "book:2:11: expected a fact"),
   )
 
   with_tool(() => {
@@ -151,7 +150,7 @@ test "any mistake in either file is reported with its line" (_seed: u8) with sce
 
 // One line may have mistakes of several kinds, too.
 test "nothing after a runbook's first mistake changes the message" (_seed: u8) with scenarios {
-  wide = wide_step()
+  wide = wide_step("and")
   mistakes = runbook_mistakes + [wide, wide, wide, "{wide} and", "{wide} # caf?"]
   line = 2 + Sim.below(4)
   var book = with_mistake(at => "step {at}: up", one_mistake_of(mistakes), line)
