@@ -1,11 +1,11 @@
 #!/bin/sh
 # Has the built program, $PROGRAM, explain a day of snapshots, one a second, for 1,000 steps.
 set -eu
+. "$(dirname "$0")/helpers.sh"
 
 # Each step names 64 of the 400 facts. A few cells are drawn again each minute.
-awk 'function pick(n) { seed = seed * 16807 % 2147483647; return seed % n }
-BEGIN {
-  seed = 1; cell[0] = "false"; cell[1] = ""; cell[2] = "true"; cell[3] = ""
+generate 'BEGIN {
+  cell[0] = "false"; cell[1] = ""; cell[2] = "true"; cell[3] = ""
   for (s = 0; s < 1000; s++) {
     first = pick(400 - 63)
     printf "s%d: f%d", s, first > "book"

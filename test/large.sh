@@ -1,6 +1,7 @@
 #!/bin/sh
 # Runs the built program, $PROGRAM, on the deepest, longest and widest kinds of input.
 set -eu
+. "$(dirname "$0")/helpers.sh"
 
 # The deepest nesting, with two levels of the tree in each pair of parentheses, and 200,000 terms
 # on one line. With a false and b true, both come to c.
@@ -58,11 +59,8 @@ diff expected out
 
 # 5,000 steps on 1,000 facts. awk works out the answers too, with false, unknown and true as -1, 0
 # and 1.
-awk 'function pick(n) { seed = seed * 16807 % 2147483647; return seed % n }
-function min(x, y) { return x < y ? x : y }
-function max(x, y) { return x > y ? x : y }
-BEGIN {
-  seed = 1; word[-1] = "false"; word[0] = "unknown"; word[1] = "true"
+generate 'BEGIN {
+  word[-1] = "false"; word[0] = "unknown"; word[1] = "true"
   for (s = 0; s < 5000; s++) {
     a[s] = pick(1000); b[s] = pick(1000); c[s] = pick(1000); d[s] = pick(1000)
     printf "s%d: f%d and not (f%d and not f%d) or f%d\n", s, a[s], b[s], c[s], d[s] > "book"

@@ -1,14 +1,12 @@
 #!/bin/sh
 # Runs the built program, $PROGRAM, on a recording that's long enough to be shared among the cores.
 set -eu
+. "$(dirname "$0")/helpers.sh"
 
 # 60 steps on 100 facts, and 20,000 rows (9 MB) in which two cells are drawn again each time. The
 # last step is as deep as one can be. awk works out the answers too, as in large.sh.
-awk 'function pick(n) { seed = seed * 16807 % 2147483647; return seed % n }
-function min(x, y) { return x < y ? x : y }
-function max(x, y) { return x > y ? x : y }
-BEGIN {
-  seed = 1; word[-1] = "false"; word[0] = "unknown"; word[1] = "true"
+generate 'BEGIN {
+  word[-1] = "false"; word[0] = "unknown"; word[1] = "true"
   cell[-1] = "false"; cell[0] = ""; cell[1] = "true"
   for (s = 0; s < 59; s++) {
     a[s] = pick(100); b[s] = pick(100); c[s] = pick(100)

@@ -1,6 +1,8 @@
 #!/bin/sh
 # Has the built program, $PROGRAM, time costly steps on a recording, and on shorter ones like it.
+# It needs the optimized build of `stet test --thorough`, since a development build has no speedup.
 set -eu
+. "$(dirname "$0")/helpers.sh"
 
 awk 'BEGIN {
   for (f = 0; f < 60; f++) { names = names ",f" f; cells = cells ",true" }
@@ -10,16 +12,13 @@ awk 'BEGIN {
 
 # Writes a runbook of $1 steps, each an `and` of $2 pairs.
 write_book() {
-  awk -v steps="$1" -v pairs="$2" '
-  function pick(n) { seed = seed * 16807 % 2147483647; return seed % n }
-  BEGIN {
-    seed = 1
+  generate 'BEGIN {
     for (s = 0; s < steps; s++) {
       printf "s%d: ", s
       for (i = 0; i < pairs; i++) printf "%s(f%d or f%d)", (i ? " and " : ""), pick(60), pick(60)
       print ""
     }
-  }' > book
+  }' -v steps="$1" -v pairs="$2" > book
 }
 
 # Prints the seconds that bench takes on the first $1 rows.
