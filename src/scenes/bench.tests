@@ -1,6 +1,6 @@
 // What `bench` prints. main.tests has it meet a faulty compiler, which takes a main of its own.
 import server/scenarios { CommandResult, run_command, write_file }
-import ../main { bench_table, incident, refusal, with_tool }
+import ../main { bench_table, incident, refusal, with_files, with_tool }
 
 test "bench reports the times, and that the answers agree" with scenarios {
   with_tool(() => {
@@ -18,5 +18,11 @@ test "with no steps or no snapshots, check succeeds and bench refuses" with scen
     expect run_command("check book -", input: header) == CommandResult {}
     expect run_command("bench empty facts") == refusal("there are no steps to time")
     expect run_command("bench book -", input: header) == refusal("there are no snapshots to time")
+  })
+}
+
+test "bench refuses a file that ends after its header's line" with scenarios {
+  with_files("go: up\n", "time,up\n", () => {
+    expect run_command("bench book facts") == refusal("there are no snapshots to time")
   })
 }

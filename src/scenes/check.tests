@@ -23,6 +23,81 @@ test "check answers for every step of every snapshot" with scenarios {
   })
 }
 
+test "operators bind in order, and columns are found by name" with scenarios {
+  book = """
+    loose: a or not b and c
+    grouped: (a or not b) and c
+    negated: not (a or b)
+    fixed: c and false or not true
+    """
+
+  facts = "time,c,load,b,a\n1,false,0.7,true,true\n2,,high,false,false\n3,true,,unknown,false\n"
+  expected = """
+    1
+      true     loose
+      false    grouped
+      false    negated
+      false    fixed
+    2
+      unknown  loose
+      unknown  grouped
+      true     negated
+      false    fixed
+    3
+      unknown  loose
+      unknown  grouped
+      unknown  negated
+      false    fixed
+
+    """
+
+  with_tool(() => {
+    write_file("book", book)
+    expect run_command("check book -", input: facts) == CommandResult { stdout: expected }
+  })
+}
+
+test "a step may name 64 facts, and the next a 65th" with scenarios {
+  names = List.filled_by(65, at => "f{at + 1}")
+  book = "all: {names[..64].join(" and ")} and f1\nnext: f64 or f65\n"
+  start = ",true".repeat(63)
+  facts = "t,{names.join(",")}\na{start},true,false\nb{start},,false\nc{start},false,true\n"
+  expected = """
+    a
+      true     all
+      true     next
+    b
+      unknown  all
+      unknown  next
+    c
+      false    all
+      true     next
+
+    """
+
+  with_files(book, facts, () => {
+    expect run_command("check book facts") == CommandResult { stdout: expected }
+  })
+}
+
+test "byte-order marks, blank lines, quotes and spaces aren't part of what's read" with scenarios {
+  facts = "\u{feff}\r\ntime, up ,note\r\n\"say \"\"hi\"\", then\",\" true \",\r\n\r\n"
+    + " 09:01 ,false,\"a\r\nb\"\r\n09:02,\"\",\r\n"
+
+  with_files("\u{feff}go: up\r\n", facts, () => {
+    expect run_command("check book facts") == CommandResult {
+      stdout: "say \"hi\", then\n  true     go\n09:01\n  false    go\n09:02\n  unknown  go\n",
+      stderr: run_on_warning("facts", 5, 6),
+    }
+  })
+}
+
+test "with no steps, no cell is read as a fact, and labels may repeat" with scenarios {
+  with_files("# nothing yet\n", "time,up\n09:00,maybe\n09:00,true\n", () => {
+    expect run_command("check book facts") == CommandResult { stdout: "09:00\n09:00\n" }
+  })
+}
+
 test "a fact that's cut off is unknown, and so is that fact or its opposite" with scenarios {
   with_tool(() => {
     write_file("book", "either: fenced or not fenced\nup: disk\n")

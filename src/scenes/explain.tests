@@ -242,6 +242,24 @@ test "explain matches a step's name as check prints it" with scenarios {
   })
 }
 
+test "a control character is asked for as U+FFFD, in a name and a label at once" with scenarios {
+  book = "a\tb: up\nother: up\na\u{1b}b: not up"
+  expected = """
+    x\u{fffd}y
+      true     a\u{fffd}b
+               because up is true
+      false    a\u{fffd}b
+               because up is true
+
+    """
+
+  options: List<Text> = ["--step", "a\u{fffd}b", "--at", "x\u{fffd}y"]
+  with_tool(() => {
+    expect explained(book, "t,up\nx\ty,true\nlater,false", options)
+      == CommandResult { stdout: expected }
+  })
+}
+
 test "explain reads both files whole, whatever is chosen" with scenarios {
   options: List<Text> = ["--at", "09:00", "--step", "page"]
   book = "page: not up\ntrim: full"

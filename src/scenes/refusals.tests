@@ -2,7 +2,7 @@
 import sim
 import server/scenarios { CommandResult, run_command, start_command, write_file }
 import ../helpers { wide_step }
-import ../main { incident, refusal, with_tool }
+import ../main { incident, refusal, with_files, with_tool }
 
 test "bad input gets a message and no answers" with scenarios {
   with_tool(() => {
@@ -96,6 +96,24 @@ test "a runbook's refusal gives its first mistake, whatever kind comes later" wi
     write_file("facts", "time,up\n09:00,maybe\n")
     expect run_command("{each("check", "bench", "explain --step go")} book facts")
       == refusal(message)
+  })
+}
+
+test "on one line, a name that's taken comes before too many facts" with scenarios {
+  with_files("wide: up\n{wide_step("or")}\n", "t,up\n1,true\n", () => {
+    expect run_command("check book facts") == refusal("book:2:1: there's already a step \"wide\"")
+  })
+}
+
+// Two names that print alike are different steps, so a refusal has to tell them apart.
+test "a refusal gives a name as it's written, with its control characters escaped" with scenarios {
+  (book, message) = each(
+    ("a\u{1b}b: up\na\tb: up\na\u{1b}b: up\n", "book:3:1: there's already a step \"a\\x1bb\""),
+    ("a\u{1b}{wide_step("or")}", "book:1: \"a\\x1bwide\" names 65 facts, but the masks hold 64"),
+  )
+
+  with_files(book, "t,up\n1,true\n", () => {
+    expect run_command("check book facts") == refusal(message)
   })
 }
 

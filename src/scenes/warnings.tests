@@ -76,6 +76,16 @@ test "the warnings come in order, after those for columns, whatever is chosen" w
   })
 }
 
+test "a warning's lines count the rows and blank lines before it" with scenarios {
+  facts = "time,note,up\n08:59,,true\n\n09:00,\",false\n09:01,,false\n09:02,\",true\n"
+  with_files("go: up\n", facts, () => {
+    expect run_command("explain book facts --at 09:02") == CommandResult {
+      exit_code: 2,
+      stderr: run_on_warning("facts", 4, 6) + refusal("there's no snapshot \"09:02\"").stderr,
+    }
+  })
+}
+
 // Each line's label is its number, and any of them may open or close a quoted note.
 test "every line is blank, a row of its own, or within a warning" (_seed: u8) with scenarios {
   var lines = List<Text>(), labels = List<Text>(), warnings = ""
