@@ -36,10 +36,11 @@ pub fn run(steps: [Step], checker: Checker, recorded: Recording) -> Outcome {
   }
 
   trees = steps.map(step => Tree.of(step.precondition))
-  var laps = List<Lap>(), findings = Findings.new()
-  results = cores.map(recorded.segments, segment => run_on(segment, trees, checker))
-  prove every at, segment in recorded.segments {
-    are_found(results[at].1, trees, checker, segment.truths, segment.count)
+  segments = recorded.segments[..]
+  positions = List<Size>.filled_by(segments.size, at => at)
+  passes = cores.map(positions, at => run_on(segments, at, trees, checker))
+  prove every at, segment in segments {
+    are_found(passes[at].findings, trees, checker, segment.truths, segment.count)
   }
 
   prove every at, tree in trees {
@@ -48,47 +49,39 @@ pub fn run(steps: [Step], checker: Checker, recorded: Recording) -> Outcome {
     }
   }
 
-  for at, (more_laps, found) in results {
+  var whole = Pass {}
+  for at, pass in passes {
     invariant every step: Size {
-      findings.has(step) == any done in 0..at { results[done].1.has(step) }
+      whole.findings.has(step) == any done in 0..at { passes[done].findings.has(step) }
     }
 
-    laps.extend(more_laps)
-    findings.add(found)
+    whole.laps.extend(pass.laps)
+    whole.spans.extend(pass.spans)
+    whole.findings.add(pass.findings)
   }
 
-  Outcome { times: times_of(laps, recorded, trees, checker), findings }
-}
+  speed.drop_interruptions(edit whole.laps, suspects => {
+    cores.map(suspects, at => retime(segments, whole.spans[at], trees, checker))
+  })
 
-fn times_of(take laps: List<Lap>, recorded: Recording, steps: [Tree], checker: Checker) -> Times {
-  starts = lap_starts(recorded.segments, steps.size)
-  speed.drop_interruptions(edit laps, suspects => cores.map(suspects, at => {
-    retime(recorded.segments[starts[at].segment], starts[at].snapshot, steps, checker)
-  }))
-
-  if speed.is_worth_repeating(laps) {
-    speed.by_repeating(steps, checker, recorded.snapshots())
+  times = if speed.is_worth_repeating(whole.laps) {
+    speed.by_repeating(trees, checker, recorded.snapshots())
   } else {
-    speed.from_laps(laps)
+    speed.from_laps(whole.laps)
   }
+
+  Outcome { times, findings: take whole.findings }
 }
+
+// What came of going over some snapshots once. `spans` says where each lap lay, so that it can be
+// timed again.
+data Pass { laps: List<Lap> = [], spans: List<Span> = [], findings: Findings = Findings.new() }
+
+// `size` snapshots in a row, from the one at `start` in the segment at `segment`.
+data Span { segment: Size, start: Size, size: Size }
 
 // A lap is long enough that reading the clock doesn't count, and short enough to stay in the cache.
 fn lap_size(step_count: Size) -> Size { ((1 << 15) / max(step_count, 1)).clamp(1, 256) }
-
-data LapStart { segment: Size, snapshot: Size }
-
-// Where each of the laps that `run_on` times begins.
-fn lap_starts(segments: [Segment], step_count: Size) -> List<LapStart> {
-  var starts = List<LapStart>()
-  for at, segment in segments {
-    for snapshot in 0..segment.count by lap_size(step_count) {
-      starts.push(LapStart { segment: at, snapshot })
-    }
-  }
-
-  starts
-}
 
 // One snapshot of a lap, with room for all that's worked out from it.
 data Slot { truths: List<Truth>, masks: List<Masks>, plain: List<Truth>, levels: List<Levels> }
@@ -124,9 +117,18 @@ spec fn Slot.has_plain_answers(self, steps: [Tree]) -> Bool {
     and every at, step in steps { @plain[at].level() == level_of(step, @truths) }
 }
 
-fn run_on(segment: Segment, steps: [Tree], checker: Checker) -> (List<Lap>, Findings) {
-  claim are_found(result.1, steps, checker, segment.truths, segment.count)
+// Goes over the segment at `position`, a lap at a time. Only this decides where the laps lie.
+fn run_on(segments: [Segment], position: Size, steps: [Tree], checker: Checker) -> Pass {
+  require position < segments.size
+  claim are_found(
+    result.findings,
+    steps,
+    checker,
+    segments[position].truths,
+    segments[position].count,
+  )
 
+  segment = segments[position]
   blank = checker.workspace()
   var carries = copy blank.carries, levels = copy blank.levels, truths = copy segment.start
   var compiled = checker.answers(levels), scratch = Changes.new()
@@ -134,10 +136,10 @@ fn run_on(segment: Segment, steps: [Tree], checker: Checker) -> (List<Lap>, Find
     List.filled(min(lap_size(steps.size), segment.count), Slot.new(truths, steps.size, blank))
 
   proof steps_are_counted(checker)
-  var changes = segment.change_reader(), laps = List<Lap>(), findings = Findings.new(), done = 0
+  var changes = segment.change_reader(), pass = Pass {}, done = 0
   while done < segment.count {
     invariant 0 <= done <= segment.count
-      and are_found(findings, steps, checker, segment.truths, done)
+      and are_found(pass.findings, steps, checker, segment.truths, done)
 
     edit lap = slots.first_items(segment.count - done)
     for at, edit slot in lap {
@@ -150,43 +152,45 @@ fn run_on(segment: Segment, steps: [Tree], checker: Checker) -> (List<Lap>, Find
       slot.truths.copy_from(truths)
     }
 
-    laps.push(time_lap(edit lap, steps, checker, edit carries))
+    pass.laps.push(time_lap(edit lap, steps, checker, edit carries))
+    pass.spans.push(Span { segment: position, start: done, size: lap.size })
     for at, slot in lap {
-      invariant are_found(findings, steps, checker, segment.truths, done + at)
+      invariant are_found(pass.findings, steps, checker, segment.truths, done + at)
 
       checker.update(levels, slot.levels, edit scratch, edit compiled)
       levels.copy_from(slot.levels)
-      findings.compare(slot.plain, compiled, () => segment.label(done + at))
+      pass.findings.compare(slot.plain, compiled, () => segment.label(done + at))
     }
 
     done += lap.size
   }
 
-  (laps, findings)
+  pass
 }
 
-// Times the lap that begins at the snapshot `start` once more.
-fn retime(segment: Segment, start: Size, steps: [Tree], checker: Checker) -> Lap {
-  var lap = lap_at(segment, start, steps.size, checker), blank = checker.workspace()
+fn retime(segments: [Segment], span: Span, steps: [Tree], checker: Checker) -> Lap {
+  var blank = checker.workspace(), lap = slots_for(segments, span, steps.size, blank)
   time_lap(edit lap, steps, checker, edit blank.carries)
 }
 
-fn lap_at(segment: Segment, start: Size, step_count: Size, checker: Checker) -> List<Slot> {
-  require start < segment.count
-  claim result.size == min(lap_size(step_count), segment.count - start)
-  claim every at, slot in result { slot.truths == segment.truths[start + at] }
+fn slots_for(segments: [Segment], span: Span, step_count: Size, blank: Workspace) -> List<Slot> {
+  require span.segment < segments.size, span.start + span.size <= segments[span.segment].count
+  claim result.size == span.size
+  claim every at, slot in result {
+    slot.truths == segments[span.segment].truths[span.start + at]
+  }
 
-  blank = checker.workspace()
+  segment = segments[span.segment]
   var changes = segment.change_reader(), truths = copy segment.start, lap = List<Slot>()
-  for done in 0..min(start + lap_size(step_count), segment.count) {
+  for done in 0..span.start + span.size {
     invariant changes.snapshots == segment.truths
       and changes.done() == done
       and truths == changes.truths()
-    invariant lap.size == max(done - start, 0)
-      and every at, slot in lap { slot.truths == segment.truths[start + at] }
+    invariant lap.size == max(done - span.start, 0)
+      and every at, slot in lap { slot.truths == segment.truths[span.start + at] }
 
     changes.advance(edit truths)
-    if done >= start { lap.push(Slot.new(truths, step_count, blank)) }
+    if done >= span.start { lap.push(Slot.new(truths, step_count, blank)) }
   }
 
   lap

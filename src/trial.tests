@@ -31,6 +31,18 @@ test "a disagreement is found in whichever lap or segment it's in" {
   ]
 }
 
+test "a segment's laps are recorded where they lay, and the last may be short" {
+  book = runbook.parse("page: a")
+  segments = recording.parse("t,a\n{"1,true\n".repeat(1130)}", book.fact_names, 600).segments
+  pass = run_on(segments, 1, [Tree.of(:fact(0))], Checker.compile(book.preconditions()))
+  expect pass.laps.map(lap => lap.snapshots) == [256, 256, 18]
+  expect pass.spans == [
+    Span { segment: 1, start: 0, size: 256 },
+    Span { segment: 1, start: 256, size: 256 },
+    Span { segment: 1, start: 512, size: 18 },
+  ]
+}
+
 // Each reading is `tick_ns` after the last, and one of them is a second late.
 shared type TickingClock { tick_ns: Int, late_reading: Int, readings: Int = 0 }
 
