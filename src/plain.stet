@@ -71,6 +71,13 @@ pub inline fn Tree.evaluate(self, snapshot: [Truth]) -> Truth {
   Truth.at_level(@level(snapshot))
 }
 
+pub fn answer_plainly(steps: [Tree], truths: [Truth], edit answers: [Truth]) {
+  require answers.size == steps.size
+  claim every at, step in steps { answers[at].level() == level_of(step, truths) }
+
+  for at, step in steps { answers[at] = step.evaluate(truths) }
+}
+
 // The leaves come first, as they're cheap and often settle the answer. Once it's settled, the rest
 // of the branches are skipped.
 inline fn Tree.level(self, snapshot: [Truth]) -> Level {

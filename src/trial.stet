@@ -1,16 +1,23 @@
 // Runs both evaluators on every snapshot, with the clock going, and compares their answers.
+//
+// The recording is gone over once, in laps, and any lap that may have been interrupted is timed
+// again. The times are then the laps' averages, unless the recording is short enough to repeat.
 import cores
 import ./audit { Findings }
+import ./averaging
 import ./changes { Changes }
 import ./checker { Checker, Workspace, steps_are_counted }
 import ./circuit { Levels }
 import ./condition { meaning }
+import ./interruptions
+import ./lap { Lap }
 import ./masks { Masks }
-import ./plain { Tree, level_of }
+import ./plain { Tree, answer_plainly, level_of }
 import ./recording { Recording }
+import ./repeating
 import ./runbook { Step }
 import ./segment { ChangeReader, Segment }
-import ./speed { Lap, Times }
+import ./speed { Times }
 import ./truth { Truth }
 
 pub data Outcome { times: Times, findings: Findings }
@@ -60,14 +67,14 @@ pub fn run(steps: [Step], checker: Checker, recorded: Recording) -> Outcome {
     whole.findings.add(pass.findings)
   }
 
-  speed.drop_interruptions(edit whole.laps, suspects => {
+  interruptions.drop_interruptions(edit whole.laps, suspects => {
     cores.map(suspects, at => retime(segments, whole.spans[at], trees, checker))
   })
 
-  times = if speed.is_worth_repeating(whole.laps) {
-    speed.by_repeating(trees, checker, recorded.snapshots())
+  times = if repeating.is_worth_repeating(whole.laps) {
+    repeating.by_repeating(trees, checker, recorded.snapshots())
   } else {
-    speed.from_laps(whole.laps)
+    averaging.from_laps(whole.laps)
   }
 
   Outcome { times, findings: take whole.findings }
@@ -205,7 +212,7 @@ fn time_lap(edit lap: [Slot], steps: [Tree], checker: Checker, edit carries: [Le
   }
 
   start = FineClock.nanos()
-  for edit slot in lap { speed.answer_plainly(steps, slot.truths, edit slot.plain) }
+  for edit slot in lap { answer_plainly(steps, slot.truths, edit slot.plain) }
   walked = FineClock.nanos()
   for edit slot in lap { checker.pack(slot.truths, edit slot.masks) }
   packed = FineClock.nanos()
