@@ -1,7 +1,6 @@
 import sim
 import ./interruptions { drop_interruptions }
 import ./lap { steady_laps }
-import ./speed { speedup }
 
 test "laps give the time for one snapshot, and one that's interrupted doesn't count" {
   var laps = steady_laps(each(100, 113))
@@ -20,7 +19,7 @@ test "laps give the time for one snapshot, and one that's interrupted doesn't co
 test "a stretch at the start of the recording counts for its share" {
   var laps = steady_laps(100)
   for edit lap in laps[..25] { lap.plain_ns = 52_000 }
-  expect from_laps(laps).plain.median() == 2200.0
+  expect from_laps(laps).plain_ns == 2200.0
 }
 
 // Of these snapshots, 8% cost the plain evaluator twelve times as much.
@@ -68,20 +67,19 @@ test "each time is the average over all the snapshots, wherever the cost lies" (
 
   times = from_laps(kept)
   count = F64(laps.sum(lap => lap.snapshots))
-  expect times.plain.median() == F64(laps.sum(lap => lap.plain_ns)) / count
-  expect times.compiled.median() == F64(laps.sum(lap => lap.checking_ns)) / count
-  expect times.with_packing.median()
-    == F64(laps.sum(lap => lap.packing_ns + lap.checking_ns)) / count
+  expect times.plain_ns == F64(laps.sum(lap => lap.plain_ns)) / count
+  expect times.compiled.ns == F64(laps.sum(lap => lap.checking_ns)) / count
+  expect times.with_packing.ns == F64(laps.sum(lap => lap.packing_ns + lap.checking_ns)) / count
 }
 
 // The compiled form takes 1,000 ns in every lap.
-fn speedup_for(plain_ns: fn(Int) -> Int) -> Text {
+fn speedup_for(plain_ns_at: fn(Int) -> Int) -> Text {
   laps = List.filled_by(120, at => {
-    Lap { snapshots: 10, plain_ns: plain_ns(at), packing_ns: 0, checking_ns: 1000 }
+    Lap { snapshots: 10, plain_ns: plain_ns_at(at), packing_ns: 0, checking_ns: 1000 }
   })
 
   times = from_laps(laps)
-  speedup(times.compiled, times.plain)
+  times.compiled.speedup(times.plain_ns)
 }
 
 test "a speedup is within the noise if it's slight, or the laps vary by more" {
@@ -96,4 +94,14 @@ test "an incident isn't taken for noise, and counts toward whether a speedup is"
   expect speedup_for(at => if at == 10 { 121_000 } else { 1000 }) == "2.00x"
   expect speedup_for(at => if at % 2 == 0 { 500 } else { 3500 }) == "2.00x"
   expect speedup_for(at => if at == 10 { 60_500 } else { 500 }) == "1.00x, within the noise"
+}
+
+// The noise is sampled at every tenth lap, and the first `count` of those are slower than the next.
+fn speedup_with_swings(count: Int) -> Text {
+  speedup_for(at => if at % 10 == 0 and at < 10 * count { 1800 } else { 1200 })
+}
+
+test "a speedup is within the noise only if most of the swings are as large" {
+  expect speedup_with_swings(6) == "1.23x"
+  expect speedup_with_swings(7) == "1.24x, within the noise"
 }

@@ -31,7 +31,7 @@ fn stands_out(laps: [Lap], at: Size) -> Bool {
   laps[max(at - 1, 0)..min(at + 2, laps.size)].any(other => {
     is_far_slower(laps[at], other, lap => lap.plain_ns)
       or is_far_slower(laps[at], other, lap => lap.checking_ns)
-      or is_far_slower(laps[at], other, lap => lap.packing_ns + lap.checking_ns)
+      or is_far_slower(laps[at], other, lap => lap.with_packing_ns())
   })
 }
 

@@ -1,7 +1,9 @@
 // How long a few snapshots in a row took, and how two such laps compare.
 pub data Lap { snapshots: Size, plain_ns: Int, packing_ns: Int, checking_ns: Int }
 
-pub fn Lap.total_ns(self) -> Int { @plain_ns + @packing_ns + @checking_ns }
+pub fn Lap.with_packing_ns(self) -> Int { @packing_ns + @checking_ns }
+
+pub fn Lap.total_ns(self) -> Int { @plain_ns + @with_packing_ns() }
 
 // The most that reading the clock, and its resolution, may add to a lap.
 pub const lap_overhead_ns = 100.0

@@ -5,8 +5,10 @@ import ./lap { Lap }
 import ./masks { Masks }
 import ./plain { Tree, answer_plainly }
 import ./segment { Snapshot }
-import ./speed { Times, compiled_name, plain_name, rounds, with_packing_name }
+import ./speed { Time, Times, Verdict }
 import ./truth { Truth }
+
+const rounds = 25
 
 // A few laps give steadier times if they're repeated. But `by_repeating` goes over them at least
 // seven times for each case, on one core, so this keeps it to under a second.
@@ -36,22 +38,41 @@ pub fn by_repeating(steps: [Tree], checker: Checker, snapshots: [Snapshot]) -> T
   var answers = List.filled(steps.size, Truth.unknown)
   inputs = timing.inputs(prepared)
   timed = timing.run(timing.Options { rounds, time_per_case: 100ms }, (edit bench) => {
-    bench.time(plain_name, inputs, input => {
+    bench.time("plain", inputs, input => {
       answer_plainly(steps, input.truths, edit answers)
       answers[input.returned_step]
     })
 
-    bench.time(compiled_name, inputs, input => {
+    bench.time("compiled", inputs, input => {
       checker.check(input.masks, edit workspace.carries, edit workspace.levels)
       workspace.levels[input.returned_word]
     })
 
-    bench.time(with_packing_name, inputs, input => {
+    bench.time("with packing", inputs, input => {
       checker.answer(input.truths, edit workspace)
       workspace.levels[input.returned_word]
     })
   })
 
   [plain, compiled, with_packing] = timed.cases else panic("three cases were timed")
-  Times { plain, compiled, with_packing }
+  from_rounds(plain, compiled, with_packing)
+}
+
+// Each time is the median of its rounds.
+fn from_rounds(plain: timing.Case, compiled: timing.Case, with_packing: timing.Case) -> Times {
+  Times {
+    plain_ns: plain.median(),
+    compiled: against(plain, compiled),
+    with_packing: against(plain, with_packing),
+  }
+}
+
+fn against(plain: timing.Case, case: timing.Case) -> Time {
+  verdict: Verdict = match case.compare(plain) {
+    :faster(_) | :slower(_) => :clear
+    :inconclusive(_) => :within_noise
+    :too_short => :too_quick
+  }
+
+  Time { ns: case.median(), verdict }
 }

@@ -21,3 +21,19 @@ test "an interruption doesn't stop a short recording from being repeated" {
   drop_interruptions(edit laps, suspects => suspects.map(at => undisturbed[at]))
   expect is_worth_repeating(laps)
 }
+
+fn steady(nanoseconds: F64) -> timing.Case {
+  timing.Case { name: "steady", samples_ns: List.filled(rounds, nanoseconds), overhead_ns: 1.0 }
+}
+
+test "the speedup is the plain time over the compiled time" {
+  expect from_rounds(steady(1200.0), steady(100.0), steady(2400.0)).report().lines() == [
+    "evaluator               ns per snapshot  speedup",
+    "plain                           1,200.0",
+    "compiled                          100.0  12.00x",
+    "compiled, with packing          2,400.0  0.50x",
+  ]
+}
+
+expect against(steady(101.0), steady(100.0)).speedup(101.0) == "1.01x, within the noise"
+expect against(steady(100.0), steady(1.5)).speedup(100.0) == "too quick to measure"

@@ -63,8 +63,7 @@ fn times_for(row_count: Size, capacity: Size) -> Times {
 test "every lap is timed, and one that's held up is timed again" {
   with FineClock = TickingClock { tick_ns: 600_000, late_reading: each(1, 6, 11, 200, 479) } {
     times = times_for(40 * 600, 600)
-    expect [times.plain, times.compiled, times.with_packing].map(case => case.median())
-      == [3000.0, 3000.0, 6000.0]
+    expect [times.plain_ns, times.compiled.ns, times.with_packing.ns] == [3000.0, 3000.0, 6000.0]
   }
 }
 
