@@ -10,11 +10,18 @@ import ./truth { Truth }
 
 const rounds = 25
 
-// A few laps give steadier times if they're repeated. But `by_repeating` goes over them at least
-// seven times for each case, on one core, so this keeps it to under a second.
+// With this many laps, one pass already gives steady times.
+const enough_laps = 100
+
+// However slow a round is, extra/timing runs one to warm up and at least six more, on one core.
+// This keeps those seven well under a second.
+const max_round_ns = 75_000_000
+
+// `laps` are from one pass over the whole recording.
 pub fn is_worth_repeating(laps: [Lap]) -> Bool {
-  round_ns = laps.sum(lap => lap.total_ns() + lap.checking_ns)
-  laps.size < 100 and round_ns <= 75_000_000
+  // A round has the three cases of `by_repeating`, so it checks both with and without packing.
+  round_ns = laps.sum(lap => lap.plain_ns + lap.checking_ns + lap.with_packing_ns())
+  laps.size < enough_laps and round_ns <= max_round_ns
 }
 
 // A timed call returns the answer at `returned_step`, or the compiled answers at `returned_word`.

@@ -4,6 +4,12 @@ import ./lap { steady_laps }
 
 expect is_worth_repeating(steady_laps(99)) and not is_worth_repeating(steady_laps(100))
 
+test "a round's time has the checking twice" {
+  lap = Lap { snapshots: 10, plain_ns: 30_000_000, packing_ns: 5_000_000, checking_ns: 20_000_000 }
+  expect is_worth_repeating([lap])
+  expect not is_worth_repeating([Lap { ..lap, checking_ns: 20_000_001 }])
+}
+
 test "a few slow laps aren't repeated, and give the times themselves" {
   slow = Lap { snapshots: 200, plain_ns: 80_000_000, packing_ns: 0, checking_ns: 4_000_000 }
   laps = List.filled(each(1, 2, 5, 99), slow)
