@@ -1,6 +1,5 @@
-import ./helpers { assignments_of_four_facts, with_few_facts }
+import ./helpers { assignments_of_four_facts, runbook_of, with_few_facts }
 import ./masks { pack }
-import ./runbook
 import ./truth { Fact }
 
 fn answers_of(circuit: Circuit, snapshot: [Truth]) -> List<Truth> {
@@ -18,7 +17,7 @@ fn answers_of(circuit: Circuit, snapshot: [Truth]) -> List<Truth> {
 
 fn gate_count(precondition: Str) -> Int {
   layout: List<Fact> = List.filled_by(64, bit => bit)
-  gates_for(runbook.parse("step: {precondition}").preconditions(), layout).size
+  gates_for(runbook_of("step: {precondition}").preconditions(), layout).size
 }
 
 fn expect_agreement_on_four_facts(conditions: [Condition]) {
@@ -44,7 +43,7 @@ test "awkward conditions agree with the plain evaluator on every assignment" {
     five inputs: (a or b) and (b or c) and (c or d) and (d or not a) and not (a and c)
     alternating: a or not (b and (c or not (d and (a or false))))
     """
-  expect_agreement_on_four_facts(runbook.parse(text).preconditions())
+  expect_agreement_on_four_facts(runbook_of(text).preconditions())
 }
 
 test "a fact and its opposite are false once the fact is known" {
@@ -62,12 +61,12 @@ test "a gate's inputs may be several words before it" {
   // The words in the middle have only deeper gates, which the outer carries have to pass over.
   long = List.filled(each(62, 63, 64, 140), "(a or b)").join(" and ")
   text = "wide: (c or d) and (not c and d or {long} or not a and c) and (b or d)\nnext: a or d"
-  expect_agreement_on_four_facts(runbook.parse(text).preconditions())
+  expect_agreement_on_four_facts(runbook_of(text).preconditions())
 }
 
 test "a condition may be deeper than a word is long" {
   text = "deep: {"a or b and (".repeat(40)}c or not d{")".repeat(40)}"
-  expect_agreement_on_four_facts(runbook.parse(text).preconditions())
+  expect_agreement_on_four_facts(runbook_of(text).preconditions())
 }
 
 expect gate_count("a and not b and not (c or not d)") == 1

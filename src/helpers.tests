@@ -2,6 +2,7 @@
 import arrays
 import sim
 import ./condition { Condition }
+import ./runbook { Runbook }
 import ./segment { Segment, Snapshot, Writer }
 import ./truth { Truth }
 
@@ -36,6 +37,13 @@ pub fn text_of(condition: Condition) -> Text {
     :all(parts) => "({parts.map(part => text_of(part)).join(" and ")})"
     :any(parts) => "({parts.map(part => text_of(part)).join(" or ")})"
   }
+}
+
+// Fails with the text's first mistake, if it has one.
+pub fn runbook_of(text: [u8]) -> Runbook {
+  parsed = runbook.parse(text)
+  if parsed.mistake is some(mistake) { fail mistake }
+  parsed.book
 }
 
 // A runbook's line with 65 facts, which is one more than the masks hold.

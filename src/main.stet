@@ -10,7 +10,7 @@ import ./loading
 import ./masks { max_facts }
 import ./printer { Printer }
 import ./recording { Recording }
-import ./runbook { Runbook, Step }
+import ./runbook { Parsed, Runbook, Step }
 import ./segment { Snapshot }
 import ./tracker { Tracker }
 import ./trial
@@ -63,8 +63,7 @@ fn run(command: Command) -> u8 {
     :check(named) | :bench(named) | :explain(named, _) => named
   }
 
-  book = read_runbook(files.runbook)
-  compiled = compile(book, files.runbook)
+  (book, compiled) = read_runbook(files.runbook)
   recorded = read_recording(files.snapshots, book)
   match command {
     :check(_) => check(book, compiled, recorded)
@@ -145,6 +144,20 @@ fn as_typed(argument: cli.AnyText) -> List<u8> { system.raw_name_bytes(argument.
 
 fn as_printed(step: Step) -> List<u8> { replace_control_chars(step.name).into_bytes() }
 
+// Refuses a runbook for its earliest mistake. The steps that were parsed all lie above any line
+// that couldn't be, so the compiler's refusal comes first.
+fn read_runbook(file: cli.File) -> (Runbook, Checker) {
+  bytes = io.reader(file.path()).read_all() catch e { fail unreadable(e) }
+  Parsed { book, mistake } = runbook.parse(bytes)
+  compiled = compile(book, file)
+  if mistake is some(e) {
+    place = if e.column is some(column) { "{e.line}:{column}" } else { "{e.line}" }
+    fail BadInput { message: "{file.text()}:{place}: {e.message}" }
+  }
+
+  (book, compiled)
+}
+
 fn compile(book: Runbook, file: cli.File) -> Checker {
   claim if succeeds {
     result.conditions() == book.steps.map(step => step.precondition)
@@ -154,17 +167,6 @@ fn compile(book: Runbook, file: cli.File) -> Checker {
     step = book.steps[e.step]
     problem = "\"{step.name}\" names {e.fact_count} facts, but the masks hold {max_facts}"
     fail BadInput { message: "{file.text()}:{step.line}: {problem}" }
-  }
-}
-
-fn read_runbook(file: cli.File) -> Runbook {
-  bytes = io.reader(file.path()).read_all() catch e { fail unreadable(e) }
-  runbook.parse(bytes) catch runbook.InvalidLine(e) {
-    // An earlier step may have a mistake that only the compiler finds, and that one comes first.
-    _ = compile(e.before, file)
-
-    place = if e.column is some(column) { "{e.line}:{column}" } else { "{e.line}" }
-    fail BadInput { message: "{file.text()}:{place}: {e.message}" }
   }
 }
 

@@ -1,6 +1,7 @@
 // Runs the real main on a simulated machine, for the tests in scenes/. The tests here are of the
 // exit codes that no input can bring about.
 import server/scenarios { CommandResult, run_command, start_command, write_file }
+import ./helpers { runbook_of }
 
 const failover = """
   page: not primary_up
@@ -45,7 +46,7 @@ pub const bench_table = """
 
 // Gets the second step wrong, as the real compiler never does.
 fn bench_with_faulty_compiler() -> u8 {
-  book = runbook.parse(failover)
+  book = runbook_of(failover)
   faulty = Checker.compile([book.steps[0].precondition, :any([])])
   bench(book, faulty, recording.parse(incident, book.fact_names, 2))
 }

@@ -1,9 +1,8 @@
-import ./helpers { with_few_facts }
-import ./runbook
+import ./helpers { runbook_of, with_few_facts }
 
 // The answer and the facts, where `yes` is true, `no` is false and the others are unknown.
 fn described(precondition: Str, find: fn(Condition, [Truth]) -> Reason) -> Text {
-  book = runbook.parse("step: {precondition}")
+  book = runbook_of("step: {precondition}")
   snapshot =
     book.fact_names.map(name => { Truth.from_name(name.trim_end_chars(digits)) else :unknown })
 

@@ -11,25 +11,33 @@ pub data Step { name: Text, line: Int, precondition: Condition }
 // A Fact in a precondition is a position in `fact_names`.
 pub data Runbook { steps: List<Step>, fact_names: Set<Text> }
 
-// `before` has the steps on the earlier lines. A line that isn't UTF-8 has no column.
-pub data InvalidLine { line: Int, column: Int?, message: Text, before: Runbook }
+// A line that isn't UTF-8 has no column.
+pub data InvalidLine { line: Int, column: Int?, message: Text }
+
+// Parsing stops at the first mistake, and `book` then has just the steps above it.
+pub data Parsed { book: Runbook, mistake: InvalidLine? }
 
 const name_characters =
   ascii_set_where(c => c is 'a'..='z' | 'A'..='Z' | '0'..='9' | '_' | '-' | '.')
 
-pub fn parse(bytes: [u8]) -> Runbook {
+pub fn parse(bytes: [u8]) -> Parsed {
+  var book = Runbook { steps: [], fact_names: Set() }
+  add_steps(bytes, edit book) catch InvalidLine(mistake) { return Parsed { book, mistake } }
+  Parsed { book, mistake: none }
+}
+
+fn add_steps(bytes: [u8], edit book: Runbook) {
   text = utf8_lines(bytes)
-  var book = Runbook { steps: [], fact_names: Set() }, step_names = Set<Text>()
+  var step_names = Set<Text>()
   for index, line_text in text.lines() {
     line = index + 1
     found = parse_line(line_text, edit book.fact_names, line) catch scan.ParseError(e) {
-      fail InvalidLine { line, column: e.column, message: e.message, before: book }
+      fail InvalidLine { line, column: e.column, message: e.message }
     }
 
     step = found else continue
     if not step_names.add(step.name) {
-      message = "there's already a step \"{step.name}\""
-      fail InvalidLine { line, column: 1, message, before: book }
+      fail InvalidLine { line, column: 1, message: "there's already a step \"{step.name}\"" }
     }
 
     book.steps.push(step)
@@ -37,10 +45,8 @@ pub fn parse(bytes: [u8]) -> Runbook {
 
   if text.size < bytes.size {
     line = text.count("\n") + 1
-    fail InvalidLine { line, column: none, message: "the text isn't UTF-8", before: book }
+    fail InvalidLine { line, column: none, message: "the text isn't UTF-8" }
   }
-
-  book
 }
 
 // The lines before the first that isn't UTF-8.

@@ -1,13 +1,13 @@
 import sim
-import ./helpers { with_few_facts, text_of }
+import ./helpers { runbook_of, text_of, with_few_facts }
 import ./truth { Truth }
 
 fn reading_of(precondition: Str) -> Text {
-  text_of(parse("step: {precondition}").steps[0].precondition)
+  text_of(runbook_of("step: {precondition}").steps[0].precondition)
 }
 
 fn problem_in(text: Str) -> Text {
-  _ = parse(text) catch InvalidLine(e) {
+  _ = runbook_of(text) catch InvalidLine(e) {
     return "{e.line}:{e.column else panic("the text is UTF-8")}: {e.message}"
   }
 
@@ -21,19 +21,19 @@ test "not binds tighter than and, which binds tighter than or" {
 }
 
 test "a fact's name may begin with a keyword" {
-  runbook = parse("step: notified and order.db-1 or android or true_north")
+  runbook = runbook_of("step: notified and order.db-1 or android or true_north")
   expect runbook.fact_names.keys() == ["notified", "order.db-1", "android", "true_north"]
 }
 
 test "steps share facts, and comments and blank lines are skipped" {
-  runbook = parse("\u{feff}# Failover\r\n\r\n  page #ops : a # why\r\nwait: b or a\r\n")
+  runbook = runbook_of("\u{feff}# Failover\r\n\r\n  page #ops : a # why\r\nwait: b or a\r\n")
   expect runbook.steps == [
     Step { name: "page #ops", line: 3, precondition: :fact(0) },
     Step { name: "wait", line: 4, precondition: :any([:fact(1), :fact(0)]) },
   ]
 }
 
-expect parse("").steps == []
+expect runbook_of("").steps == []
 expect problem_in("a: x\nb") == "2:2: expected \":\" and a precondition"
 expect problem_in(": x") == "1:1: expected the step's name"
 expect problem_in("a:") == "1:3: expected a fact"
@@ -43,19 +43,25 @@ expect problem_in("a: (x or y") == "1:11: expected \"and\", \"or\" or \")\""
 expect problem_in("a: x && y") == "1:6: expected \"and\", \"or\" or the end of the line"
 expect problem_in("a: x\na: y") == "2:1: there's already a step \"a\""
 
+test "a mistake comes with the steps above it, and no others" {
+  parsed =
+    parse(concat(["a: x\nb: y\n", each(concat(["c: or"]), concat(["a: z"]), [0xff]), "\nd: x"]))
+  expect parsed.book.steps.map(step => step.name) == ["a", "b"] and parsed.mistake?.line == 3
+}
+
 test "a name with a # is refused only if its first word is and or or" {
   for name in ["and #1", "or#1", "or(x) #1", "and\u{a0}x #1", "and/or #1"] {
     expect problem_in("{name}: x") == "1:1: a precondition must be on one line"
   }
 
   for name in ["and", "or x", "and_x #1", "or.x #1", "or2 #1", "And #1", "not #1", "x and #1"] {
-    expect parse("{name}: x # why: y").steps[0].name == name
+    expect runbook_of("{name}: x # why: y").steps[0].name == name
   }
 }
 
 test "only and and or in lower case mark a wrapped line, and only # a comment" {
   name = each("AND fenced  # owner", "and fenced  // owner")
-  steps = parse("promote: caught_up\n  {name}: dba\n").steps
+  steps = runbook_of("promote: caught_up\n  {name}: dba\n").steps
   expect steps.map(step => step.name) == ["promote", name] and steps[0].precondition == :fact(0)
 }
 
@@ -69,7 +75,7 @@ test "a line that doesn't end in LF is refused, so that a comment can't hide the
 
 test "a byte-order mark or a no-break space doesn't make a comment a step, or a name new" {
   unseen = each("\u{feff}", "\u{a0}", "\u{c}\u{feff}")
-  expect parse("page: a\n{unseen}# off: b\n").steps.map(step => step.name) == ["page"]
+  expect runbook_of("page: a\n{unseen}# off: b\n").steps.map(step => step.name) == ["page"]
   expect problem_in("page: a\n{unseen}page: b\n") == "2:1: there's already a step \"page\""
 }
 
@@ -86,7 +92,7 @@ test "a condition that's written out means the same when it's read" (
   condition = with_few_facts(generated, 4)
 
   // The first step numbers the facts in order.
-  runbook = parse("first: f0 and f1 and f2 and f3\nsecond: {text_of(condition)}")
+  runbook = runbook_of("first: f0 and f1 and f2 and f3\nsecond: {text_of(condition)}")
   expect runbook.steps[1].precondition.evaluate(snapshot) == condition.evaluate(snapshot)
 }
 
@@ -117,7 +123,7 @@ test "a runbook has just the steps that its author sees, whole, or is refused" (
   }
 
   trace(text)
-  runbook = parse(text) catch InvalidLine(_) {
+  runbook = runbook_of(text) catch InvalidLine(_) {
     expect not is_usual or has_unspaced_comment
     return
   }
@@ -189,7 +195,7 @@ fn any_marked_step() -> (Text, Text) {
 test "every fact after the colon is read, unless a # with space around it comes first" (_seed: u8) {
   for _ in 0..50 {
     (line, meant) = any_marked_step()
-    runbook = parse(line) catch InvalidLine(_) { continue }
+    runbook = runbook_of(line) catch InvalidLine(_) { continue }
     facts = runbook.steps[0].precondition.facts().keys()
     words = meant.split_in(ascii_set(" ()")).map(word => copy word)
     expect facts.map(fact => runbook.fact_names.keys()[fact])
@@ -203,9 +209,9 @@ test "a # with space around it ends the precondition, and any other is refused" 
     if meant.has('#') {
       expect problem_in(line).ends_with("a comment needs a space on each side of its \"#\"")
     } else if problem_in("up:{meant}") == "none" {
-      expect text_of(parse(line).steps[0].precondition) == reading_of(meant)
+      expect text_of(runbook_of(line).steps[0].precondition) == reading_of(meant)
     } else {
-      expect parse(line) fails InvalidLine { line: 1, .. }
+      expect runbook_of(line) fails InvalidLine { line: 1, .. }
     }
   }
 }
@@ -236,7 +242,7 @@ test "a precondition that's broken between any two words is refused" (_seed: u8)
     text.add(sim.one_of(["", "", "\u{feff}"]) + sim.one_of(spaces))
     text.add("{any_spacing_of(words[at..])}{any_comment()}{sim.one_of(["", "\n", "\r\n"])}")
     trace(text)
-    expect parse(text) fails InvalidLine { .. }
+    expect runbook_of(text) fails InvalidLine { .. }
   }
 }
 
