@@ -65,6 +65,7 @@ fn run(command: Command) -> u8 {
 
   (book, compiled) = read_runbook(files.runbook)
   recorded = read_recording(files.snapshots, book)
+  warn_about(recorded, files.snapshots)
   match command {
     :check(_) => check(book, compiled, recorded)
     :bench(_) => bench(book, compiled, recorded)
@@ -175,29 +176,31 @@ fn segment_capacity(book: Runbook) -> Size { ((1 << 18) / max(book.steps.size, 1
 
 fn read_recording(file: cli.FileOrDash, book: Runbook) -> Recording {
   capacity = segment_capacity(book)
-  recorded = loading.load(file.path(), book.fact_names, capacity, part_size) catch failure {
+  loading.load(file.path(), book.fact_names, capacity, part_size) catch failure {
     fail match failure {
       io.Error(e) => unreadable(e)
       recording.InvalidRow(e) => BadInput { message: "{file.text()}:{e.line}: {e.message}" }
     }
   }
+}
 
+fn warn_about(recorded: Recording, file: cli.FileOrDash) {
   // A misspelled fact would otherwise look like one that nobody has found out yet.
   for name in recorded.missing_facts {
-    _ = report(0, "{file.text()} has no column for {name}, so it's always unknown")
+    warn("{file.text()} has no column for {name}, so it's always unknown")
   }
 
   // Two stray quotes would otherwise put a later row's facts under an earlier label, unnoticed.
   for row in recorded.run_ons {
     warning = "this row runs on to line {row.last_line}, so check its quotes"
-    _ = report(0, "{file.text()}:{row.first_line}: {warning}")
+    warn("{file.text()}:{row.first_line}: {warning}")
   }
-
-  recorded
 }
 
 fn unreadable(error: io.Error) -> BadInput { BadInput { message: "{error.unquoted()}" } }
 
-fn report(exit_code: u8, message: Str) -> u8 {
-  io.report(exit_code, "preconditions: {system.unquoted_line(message)}")
-}
+fn warn(message: Str) { Log.line(stderr_line(message)) }
+
+fn report(exit_code: u8, message: Str) -> u8 { io.report(exit_code, stderr_line(message)) }
+
+fn stderr_line(message: Str) -> LogLine { "preconditions: {system.unquoted_line(message)}" }
