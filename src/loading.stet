@@ -1,7 +1,8 @@
 // Reads a recording from a file or standard input, without keeping its text.
 import cores
 import io
-import ./recording { Header, InvalidRow, Recording, RunOn }
+import ./header { Header }
+import ./recording { InvalidRow, Recording, RunOn }
 import ./scanner { Scanned }
 
 // Small enough to stay in the cache between being read and being scanned.
@@ -15,7 +16,7 @@ pub fn load(path: Path?, fact_names: Set<Text>, capacity: Size, part_size: Size)
   file = if path is some(named) { io.open(named) } else { io.open_stdin() }
   var input = if file is some(opened) { opened.reader() } else { io.stdin() }
   first_line = read_first_line(edit input)
-  header = Header.of(first_line, fact_names)
+  header = recording.header_in(first_line, fact_names)
     else return parse_rest(first_line, input, fact_names, capacity)
 
   var scanned = if file is some(opened) and input.size() is some(size) and size > part_size {

@@ -3,12 +3,11 @@
 //     time,primary_up,replica_up
 //     09:14,false,unknown
 import csv
-import printf { replace_control_chars }
 import streams
 import system
-import unicode
+import ./cell { label_for, parse_cell, spelled }
+import ./header { Header }
 import ./segment { Segment, Snapshot, Writer, truths_in }
-import ./truth { Fact, Truth }
 
 // `missing_facts` names the facts that have no column, and so are unknown in every snapshot.
 // `run_ons` has the rows that span lines, in order. The labels are safe to print.
@@ -130,9 +129,6 @@ fn take_row(reader: csv.LineReader, names: [Text], header: Header, edit writer: 
   writer.end_snapshot(label_for(reader.row[0]))
 }
 
-// A label is never indented or more than one line, so it can't pass for a step's answer.
-pub fn label_for(cell: Str) -> Text { replace_control_chars(unicode.trim(cell)) }
-
 fn csv_reader() -> csv.LineReader {
   csv.line_reader_with(csv.Options { max_row_bytes: system.no_limit })
 }
@@ -174,78 +170,10 @@ fn invalid(line: Int, kind: csv.ErrorKind) -> InvalidRow {
   InvalidRow { line, message }
 }
 
-// The fact that each column holds, if it's one of the runbook's, and the column of each fact.
-pub type Header { pub readonly facts_by_column: List<Fact?>, pub readonly columns: List<Size?> }
-  claim every column, held in @facts_by_column {
-    if held is some(fact) { fact < @columns.size and @columns[fact] == column }
-  }
-
-pub spec fn Header.has_column(self, fact: Int) -> Bool {
-  0 <= fact < @columns.size and @columns[fact] is not none
-}
-
-pub spec fn Header.leaves_unknown(self, snapshot: [Truth]) -> Bool {
-  snapshot.size == @columns.size
-    and every fact, truth in snapshot { @has_column(fact) or truth == :unknown }
-}
-
-// Whether the facts with no column are unknown in all that's been written, and still are.
-pub spec fn Header.leaves_rest_unknown(self, writer: Writer) -> Bool {
-  @leaves_unknown(writer.truths)
-    and every snapshot in writer.written() { @leaves_unknown(snapshot) }
-}
-
 // Returns none unless this line is a valid header, and all of it.
-pub fn Header.of(line: [u8], fact_names: Set<Text>) -> Header? {
+pub fn header_in(line: [u8], fact_names: Set<Text>) -> Header? {
   var reader = csv_reader()
   if reader.add_line(line) is not :row { return none }
   names = names_in(reader) catch InvalidRow(_) { return none }
   Header.for_columns(names, fact_names)
-}
-
-fn Header.for_columns(names: [Text], fact_names: Set<Text>) -> Header {
-  claim result.facts_by_column.size == names.size and result.columns.size == fact_names.size
-
-  // A fact's column has its name, and isn't the labels'. It only has none if there's no such
-  // column.
-  claim every fact, found in result.columns {
-    if found is some(column) {
-      0 < column < names.size
-        and names[column] == fact_names.key_at(fact)
-        and result.facts_by_column[column] == fact
-    } else {
-      every column in 1..names.size { names[column] != fact_names.key_at(fact) }
-    }
-  }
-
-  var facts_by_column = List<Fact?>.filled(names.size, none)
-  var columns = List<Size?>.filled(fact_names.size, none)
-  for column in 1..names.size {
-    if fact_names.position(names[column]) is some(fact) and columns[fact] is none {
-      facts_by_column[column] = fact
-      columns[fact] = column
-    }
-  }
-
-  Header { facts_by_column, columns }
-}
-
-// The truth that a cell's text stands for.
-pub spec fn spelled(text: [u8]) -> Truth? {
-  if text == "true".bytes { return :yes }
-  if text == "false".bytes { return :no }
-  if text == "unknown".bytes or text.size == 0 { :unknown } else { none }
-}
-
-pub fn parse_cell(cell: Str) -> Truth? {
-  claim (result == :yes) == (cell == "true")
-  claim (result == :no) == (cell == "false")
-  claim result == spelled(cell)
-
-  match cell {
-    "true" => :yes
-    "false" => :no
-    "unknown" | "" => :unknown
-    else => none
-  }
 }

@@ -1,3 +1,5 @@
+import ./truth
+
 fn read_a_and_b(text: Str) -> Recording { parse(text, Set<Text>.of(["a", "b"]), 2) }
 
 fn problem_in(text: Str) -> Text {
@@ -36,7 +38,7 @@ expect problem_in("t,a\n1,true\n2,yes")
 expect problem_in("t,a,b\n1,true") == "2: a row has a different number of cells than the header"
 expect problem_in("t,a, a\n1,true,false") == "1: two columns have the same name"
 
-test "snapshots that are written out read back" (rows: List<(Truth, Truth)>) {
+test "snapshots that are written out read back" (rows: List<(truth.Truth, truth.Truth)>) {
   text = "time,b,a\n" + rows.map(((a, b)) => "now,{b.word},{a.word}\n").join("")
   expect read_a_and_b(text).snapshots().map(snapshot => (snapshot.truths[0], snapshot.truths[1]))
     == rows
@@ -59,7 +61,7 @@ table label_text(label: Label) -> Str {
 }
 
 test "the last snapshot with a label is found, wherever the segments are cut" (
-  rows: List<(Label, Truth, Truth)>,
+  rows: List<(Label, truth.Truth, truth.Truth)>,
   wanted: Label?,
   capacity: u8,
 ) {

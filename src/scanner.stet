@@ -4,7 +4,8 @@
 // It takes only valid rows that are one whole line each, and stops at anything else. What's left
 // goes to recording.read, which knows all of CSV and words the errors.
 import masks as bit_masks { bitmask_x32, bitmask_x64, first_set_bit }
-import ./recording { Header, label_for, parse_cell, spelled }
+import ./cell { label_for, parse_cell, spelled }
+import ./header { Header }
 import ./segment { Segment, Writer, truths_in }
 import ./truth { Fact, Truth }
 

@@ -6,7 +6,7 @@ import ./segment { Snapshot }
 // Scans the lines after the header, which arrive up to `read_size` bytes at a time.
 fn scanned_from(text: [u8], read_size: Size = 1000) -> Scanned {
   (first_line, rest) = text.cut('\n')
-  header = Header.of(first_line.trim_end(), csv_facts) else panic("the header is valid")
+  header = recording.header_in(first_line.trim_end(), csv_facts) else panic("the header is valid")
   var left = rest else []
   scan(header, 3, 16, (edit space) => {
     count = min(read_size, min(space.size, left.size))
