@@ -2,6 +2,8 @@
 import arrays
 import sim
 import ./condition { Condition }
+import ./general_reader
+import ./recording { Recording }
 import ./runbook { Runbook }
 import ./segment { Segment, Snapshot, Writer }
 import ./truth { Truth }
@@ -44,6 +46,12 @@ pub fn runbook_of(text: [u8]) -> Runbook {
   parsed = runbook.parse(text)
   if parsed.mistake is some(mistake) { fail mistake }
   parsed.book
+}
+
+// Gives the whole text to the general reader.
+pub fn recording_of(text: [u8], fact_names: Set<Text>, capacity: Size) -> Recording {
+  var left: List<u8>? = text.list()
+  general_reader.read(fact_names, capacity, () => left.take())
 }
 
 // A runbook's line with 65 facts, which is one more than the masks hold.

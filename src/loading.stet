@@ -1,14 +1,15 @@
 // Reads a recording from a file or standard input, without keeping its text.
 import cores
 import io
+import ./general_reader { InvalidRow }
 import ./header { Header }
-import ./recording { InvalidRow, Recording, RunOn }
+import ./recording { Recording, RunOn }
 import ./scanner { Scanned }
 
 // Small enough to stay in the cache between being read and being scanned.
 const buffer_size = 64 * 1024
 
-// Reads standard input if there's no path. The result is what `recording.parse` gives for the text.
+// Reads standard input if there's no path. The result is what the general reader would give.
 // A file is cut into parts of about `part_size` bytes, which are scanned on all the cores.
 pub fn load(path: Path?, fact_names: Set<Text>, capacity: Size, part_size: Size) -> Recording {
   require part_size > 0
@@ -16,7 +17,7 @@ pub fn load(path: Path?, fact_names: Set<Text>, capacity: Size, part_size: Size)
   file = if path is some(named) { io.open(named) } else { io.open_stdin() }
   var input = if file is some(opened) { opened.reader() } else { io.stdin() }
   first_line = read_first_line(edit input)
-  header = recording.header_in(first_line, fact_names)
+  header = general_reader.header_in(first_line, fact_names)
     else return parse_rest(first_line, input, fact_names, capacity)
 
   var scanned = if file is some(opened) and input.size() is some(size) and size > part_size {
@@ -115,5 +116,5 @@ fn parse_rest(
   capacity: Size,
 ) -> Recording {
   var unread: List<u8>? = start
-  recording.read(fact_names, capacity, () => unread.take() else input.next())
+  general_reader.read(fact_names, capacity, () => unread.take() else input.next())
 }

@@ -1,6 +1,6 @@
 import sim
 import system { FakeDisk }
-import ./helpers { any_csv, csv_facts }
+import ./helpers { any_csv, csv_facts, recording_of }
 import ./segment { Snapshot }
 
 with Fs, Disk, FileInfo, FileControl = FakeDisk.new()
@@ -9,7 +9,7 @@ type Outcome = loaded(List<Snapshot>, List<Text>, List<RunOn>) | invalid(Invalid
 
 // The plain version, which gives the whole text to the CSV reader.
 fn plain_outcome(bytes: [u8]) -> Outcome {
-  recorded = recording.parse(bytes, csv_facts, 3) catch InvalidRow(e) { return :invalid(e) }
+  recorded = recording_of(bytes, csv_facts, 3) catch InvalidRow(e) { return :invalid(e) }
   :loaded(recorded.snapshots(), recorded.missing_facts, recorded.run_ons)
 }
 

@@ -6,6 +6,7 @@ import printf { replace_control_chars }
 import system
 import ./checker { Checker }
 import ./explanation
+import ./general_reader { InvalidRow }
 import ./loading
 import ./masks { max_facts }
 import ./printer { Printer }
@@ -179,7 +180,7 @@ fn read_recording(file: cli.FileOrDash, book: Runbook) -> Recording {
   loading.load(file.path(), book.fact_names, capacity, part_size) catch failure {
     fail match failure {
       io.Error(e) => unreadable(e)
-      recording.InvalidRow(e) => BadInput { message: "{file.text()}:{e.line}: {e.message}" }
+      InvalidRow(e) => BadInput { message: "{file.text()}:{e.line}: {e.message}" }
     }
   }
 }

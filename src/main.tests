@@ -1,7 +1,7 @@
 // Runs the real main on a simulated machine, for the tests in scenes/. The tests here are of the
 // exit codes that no input can bring about.
 import server/scenarios { CommandResult, run_command, start_command, write_file }
-import ./helpers { runbook_of }
+import ./helpers { recording_of, runbook_of }
 
 const failover = """
   page: not primary_up
@@ -48,7 +48,7 @@ pub const bench_table = """
 fn bench_with_faulty_compiler() -> u8 {
   book = runbook_of(failover)
   faulty = Checker.compile([book.steps[0].precondition, :any([])])
-  bench(book, faulty, recording.parse(incident, book.fact_names, 2))
+  bench(book, faulty, recording_of(incident, book.fact_names, 2))
 }
 
 fn faulty_main() -> u8 {

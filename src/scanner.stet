@@ -2,7 +2,7 @@
 // time, and reads only the cells that differ.
 //
 // It takes only valid rows that are one whole line each, and stops at anything else. What's left
-// goes to recording.read, which knows all of CSV and words the errors.
+// goes to the general reader, which knows all of CSV and words the errors.
 import masks as bit_masks { bitmask_x32, bitmask_x64, first_set_bit }
 import ./cell { label_for, parse_cell, spelled }
 import ./header { Header }

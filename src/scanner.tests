@@ -1,12 +1,12 @@
 import sim
-import ./helpers { any_csv, csv_facts }
-import ./recording
+import ./general_reader { header_in }
+import ./helpers { any_csv, csv_facts, recording_of }
 import ./segment { Snapshot }
 
 // Scans the lines after the header, which arrive up to `read_size` bytes at a time.
 fn scanned_from(text: [u8], read_size: Size = 1000) -> Scanned {
   (first_line, rest) = text.cut('\n')
-  header = recording.header_in(first_line.trim_end(), csv_facts) else panic("the header is valid")
+  header = header_in(first_line.trim_end(), csv_facts) else panic("the header is valid")
   var left = rest else []
   scan(header, 3, 16, (edit space) => {
     count = min(read_size, min(space.size, left.size))
@@ -24,7 +24,7 @@ test "every valid row of one line is taken, and read as the CSV reader reads it"
   text = any_csv()
   trace(text)
   scanned = scanned_from(text, sim.one_of([1, 7, 1000]))
-  expect snapshots_in(scanned) == recording.parse(text, csv_facts, 3).snapshots()
+  expect snapshots_in(scanned) == recording_of(text, csv_facts, 3).snapshots()
   expect scanned.unread == [] and scanned.size == text.size - text.bytes.find_or_end('\n') - 1
   expect scanned.line_count == text.count("\n") - 1
 }

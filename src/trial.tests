@@ -1,5 +1,4 @@
-import ./helpers { runbook_of }
-import ./recording
+import ./helpers { recording_of, runbook_of }
 
 const three_rows = "1,true,true\n2,true,\n3,false,true\n"
 
@@ -7,7 +6,7 @@ const three_rows = "1,true,true\n2,true,\n3,false,true\n"
 fn report_when_compiled_as(compiled_text: Str, rows: Str = three_rows, capacity: Size = 2) -> Text {
   book = runbook_of("page: a\nwait: a or b\nstop: a and b")
   checker = Checker.compile(runbook_of(compiled_text).preconditions())
-  recorded = recording.parse("t,a,b\n{rows}", book.fact_names, capacity)
+  recorded = recording_of("t,a,b\n{rows}", book.fact_names, capacity)
   run(book.steps, checker, recorded).findings.report(book.steps)
 }
 
@@ -33,7 +32,7 @@ test "a disagreement is found in whichever lap or segment it's in" {
 
 test "a segment's laps are recorded where they lay, and the last may be short" {
   book = runbook_of("page: a")
-  segments = recording.parse("t,a\n{"1,true\n".repeat(1130)}", book.fact_names, 600).segments
+  segments = recording_of("t,a\n{"1,true\n".repeat(1130)}", book.fact_names, 600).segments
   pass = run_on(segments, 1, [Tree.of(:fact(0))], Checker.compile(book.preconditions()))
   expect pass.laps.map(lap => lap.snapshots) == [256, 256, 18]
   expect pass.spans == [
@@ -55,7 +54,7 @@ TickingClock is FineClock {
 
 fn times_for(row_count: Size, capacity: Size) -> Times {
   book = runbook_of("page: a")
-  recorded = recording.parse("t,a\n{"1,true\n".repeat(row_count)}", book.fact_names, capacity)
+  recorded = recording_of("t,a\n{"1,true\n".repeat(row_count)}", book.fact_names, capacity)
   run(book.steps, Checker.compile(book.preconditions()), recorded).times
 }
 
