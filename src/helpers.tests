@@ -51,7 +51,7 @@ pub fn runbook_of(text: [u8]) -> Runbook {
 // Gives the whole text to the general reader.
 pub fn recording_of(text: [u8], fact_names: Set<Text>, capacity: Size) -> Recording {
   var left: List<u8>? = text.list()
-  general_reader.read(fact_names, capacity, () => left.take())
+  general_reader.read(fact_names, capacity, 0, () => left.take())
 }
 
 // A runbook's line with 65 facts, which is one more than the masks hold.

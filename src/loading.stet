@@ -1,9 +1,9 @@
 // Reads a recording from a file or standard input, without keeping its text.
 import cores
 import io
-import ./general_reader { InvalidRow }
+import ./general_reader
 import ./header { Header }
-import ./recording { Recording, RunOn }
+import ./recording { Recording }
 import ./scanner { Scanned }
 
 // Small enough to stay in the cache between being read and being scanned.
@@ -18,7 +18,7 @@ pub fn load(path: Path?, fact_names: Set<Text>, capacity: Size, part_size: Size)
   var input = if file is some(opened) { opened.reader() } else { io.stdin() }
   first_line = read_first_line(edit input)
   header = general_reader.header_in(first_line, fact_names)
-    else return parse_rest(first_line, input, fact_names, capacity)
+    else return parse_rest(first_line, input, fact_names, capacity, skipped_lines: 0)
 
   var scanned = if file is some(opened) and input.size() is some(size) and size > part_size {
     bounds = part_bounds(opened, input.position(), size, part_size)
@@ -29,17 +29,14 @@ pub fn load(path: Path?, fact_names: Set<Text>, capacity: Size, part_size: Size)
     scan_in_order(edit input, header, capacity)
   }
 
-  rest = parse_rest(first_line + scanned.unread, input, fact_names, capacity) catch InvalidRow(e) {
-    fail InvalidRow { ..e, line: e.line + scanned.line_count }
-  }
-
-  run_ons = rest.run_ons.map(row => RunOn {
-    first_line: row.first_line + scanned.line_count,
-    last_line: row.last_line + scanned.line_count,
-  })
-
+  start = first_line + scanned.unread
+  rest = parse_rest(start, input, fact_names, capacity, skipped_lines: scanned.line_count)
   scanned.segments.append(take rest.segments)
-  Recording { segments: take scanned.segments, missing_facts: take rest.missing_facts, run_ons }
+  Recording {
+    segments: take scanned.segments,
+    missing_facts: take rest.missing_facts,
+    run_ons: take rest.run_ons,
+  }
 }
 
 fn scan_in_order(edit input: io.Reader, header: Header, capacity: Size) -> Scanned {
@@ -114,7 +111,8 @@ fn parse_rest(
   take input: io.Reader,
   fact_names: Set<Text>,
   capacity: Size,
+  skipped_lines: Size,
 ) -> Recording {
   var unread: List<u8>? = start
-  general_reader.read(fact_names, capacity, () => unread.take() else input.next())
+  general_reader.read(fact_names, capacity, skipped_lines, () => unread.take() else input.next())
 }

@@ -1,6 +1,8 @@
 import sim
 import system { FakeDisk }
+import ./general_reader { InvalidRow }
 import ./helpers { any_csv, csv_facts, recording_of }
+import ./recording { RunOn }
 import ./segment { Snapshot }
 
 with Fs, Disk, FileInfo, FileControl = FakeDisk.new()
