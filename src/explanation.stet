@@ -4,6 +4,7 @@ import ./leads
 import ./reason { Reason }
 import ./runbook { Runbook }
 import ./segment { Snapshot }
+import ./step_line { line_below, line_for }
 import ./truth { Truth }
 
 const brief_fact_count = 3
@@ -18,8 +19,8 @@ pub fn report(book: Runbook, snapshot: Snapshot, is_brief: Bool) -> Text {
       Reason.of(step.precondition, snapshot.truths)
     }
 
-    text.add("  {found.answer.word.pad_end(7)}  {replace_control_chars(step.name)}\n")
-    text.add("           {in_words(found, book.fact_names, snapshot.truths)}\n")
+    text.add(line_for(found.answer, replace_control_chars(step.name)))
+    text.add(line_below(in_words(found, book.fact_names, snapshot.truths)))
   }
 
   ranked = leads.ranked(book, snapshot.truths)

@@ -5,14 +5,14 @@
 import printf { replace_control_chars }
 import ./changes { Change, last_answer }
 import ./runbook { Step }
+import ./step_line { answer_columns, answer_offset, line_for }
 import ./tracker { History }
 import ./truth { Truth }
 
 part proofs/lines
 
-// A line is an indent, the answer padded to eight bytes, a space and the step's name.
-const indent = "  "
-const padded_answers: List<u64> = Truth.all.map(answer => answer.word.pad_end(8).bytes.load_le64(0))
+// Each answer's column as one number, so that correcting it takes one store.
+const padded_answers: List<u64> = answer_columns.map(column => column.bytes.load_le64(0))
 
 // Correcting one answer takes about as long as copying this many bytes.
 const bytes_per_correction = 64
@@ -85,8 +85,8 @@ fn Form.of(names: [Text]) -> Form {
   for at, name in names {
     invariant lines == lines_for(names, [], at) and answer_offsets.size == at
 
-    answer_offsets.push(lines.size + indent.size)
-    lines.extend("{indent}true     {name}\n")
+    answer_offsets.push(lines.size + answer_offset)
+    lines.extend(line_for(:yes, name))
   }
 
   Form { lines, answer_offsets, names: proof_only(names) }
