@@ -1,5 +1,4 @@
 // Compares the compiled answers with the plain evaluator's.
-import printf { replace_control_chars }
 import ./runbook { Step }
 import ./truth { Truth }
 
@@ -57,7 +56,7 @@ pub fn Findings.report(self, steps: [Step]) -> Text {
     one = @by_step.get(at) else continue
     where_found = "in {one.count.with_noun("snapshot", "snapshots")}, first at {one.first_label}"
     answers = "plain {one.plain.word}, compiled {one.compiled.word}"
-    text.add("  {replace_control_chars("{step.name}: {where_found} ({answers})")}\n")
+    text.add("  {step.printed_name}: {where_found} ({answers})\n")
   }
 
   text

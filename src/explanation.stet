@@ -1,5 +1,4 @@
 // Writes what `explain` prints.
-import printf { replace_control_chars }
 import ./leads
 import ./reason { Reason }
 import ./runbook { Runbook }
@@ -19,7 +18,7 @@ pub fn report(book: Runbook, snapshot: Snapshot, is_brief: Bool) -> Text {
       Reason.of(step.precondition, snapshot.truths)
     }
 
-    text.add(line_for(found.answer, replace_control_chars(step.name)))
+    text.add(line_for(found.answer, step.printed_name))
     text.add(line_below(in_words(found, book.fact_names, snapshot.truths)))
   }
 

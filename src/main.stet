@@ -2,7 +2,6 @@
 import cli
 import cores
 import io
-import printf { replace_control_chars }
 import system
 import ./checker { Checker }
 import ./explanation
@@ -124,8 +123,8 @@ fn chosen_steps(steps: [Step], names: [cli.AnyText]) -> List<Step> {
   if names.is_empty() { return copy steps }
 
   wanted = Set.of(names.map(name => as_typed(name)))
-  chosen = steps.filter(step => wanted.has(as_printed(step)))
-  found = Set.of(chosen.map(step => as_printed(step)))
+  chosen = steps.filter(step => wanted.has(step.printed_name.bytes))
+  found = Set.of(chosen.map(step => step.printed_name.bytes.list()))
   if names.first_where(name => not found.has(as_typed(name))) is some(missing) {
     fail BadInput { message: "there's no step \"{missing.text()}\"" }
   }
@@ -143,8 +142,6 @@ fn chosen_snapshot(recorded: Recording, at: cli.AnyText?) -> Snapshot {
 }
 
 fn as_typed(argument: cli.AnyText) -> List<u8> { system.raw_name_bytes(argument.text()) }
-
-fn as_printed(step: Step) -> List<u8> { replace_control_chars(step.name).into_bytes() }
 
 // Refuses a runbook for its earliest mistake. The steps that were parsed all lie above any line
 // that couldn't be, so the compiler's refusal comes first.

@@ -75,7 +75,7 @@ pub fn Printer.new(steps: [Step], write_size: Size) -> Printer {
   claim result.written.size == 0 and result.names().size == steps.size
   claim every at, step in steps { result.names()[at] == replace_control_chars(step.name) }
 
-  Printer { write_size, form: Form.of(steps.map(step => replace_control_chars(step.name))) }
+  Printer { write_size, form: Form.of(steps.map(step => step.printed_name)) }
 }
 
 fn Form.of(names: [Text]) -> Form {

@@ -37,10 +37,8 @@ fn writes_for(
 
 // Twenty of these name enough facts to need two circuits, with some facts in both.
 fn any_steps(count: Size) -> List<Step> {
-  List.filled_by(count, line => Step {
-    name: "step {line} {"é".repeat(Sim.below(30))}",
-    line,
-    precondition: any_precondition(fact_count),
+  List.filled_by(count, line => {
+    Step.new("step {line} {"é".repeat(Sim.below(30))}", line, any_precondition(fact_count))
   })
 }
 
@@ -65,7 +63,7 @@ test "the output is the plain version's" (_seed: u8) {
 }
 
 test "lines that a long label wrote over aren't reused" {
-  steps = [Step { name: "a step with a name that's long enough", line: 1, precondition: :fact(0) }]
+  steps = [Step.new("a step with a name that's long enough", 1, :fact(0))]
   snapshots = ["a", "b", "c".repeat(60), "d", "e"].map(label => Snapshot { label, truths: [:yes] })
   writes = writes_for(steps, snapshots, 10, 120)
   expect writes.map(text => text.lines().size) == [4, 2, 4]

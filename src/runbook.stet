@@ -1,12 +1,25 @@
 // Reads a runbook, which has a line for each step, as in
 //
 //     promote the replica: not primary_up and (replica_up or standby_up)
+import printf { replace_control_chars }
 import scan
 import unicode
 import ./condition { Condition }
 import ./truth { Fact }
 
-pub data Step { name: Text, line: Int, precondition: Condition }
+// `name` is as it's written, which tells steps apart and is what a refusal quotes. `printed_name`
+// is safe to print, and is what the output shows and `--step` matches.
+pub type Step {
+  pub readonly name: Text,
+  pub readonly printed_name: Text,
+  pub readonly line: Int,
+  pub readonly precondition: Condition,
+}
+  claim @printed_name == replace_control_chars(@name)
+
+pub fn Step.new(name: Str, line: Int, take precondition: Condition) -> Step {
+  Step { name, printed_name: replace_control_chars(name), line, precondition }
+}
 
 // A Fact in a precondition is a position in `fact_names`.
 pub data Runbook { steps: List<Step>, fact_names: Set<Text> }
@@ -103,7 +116,7 @@ fn parse_step(edit input: scan.Scanner, edit fact_names: Set<Text>, line: Int) -
     fail input.error("expected \"and\", \"or\" or the end of the line")
   }
 
-  Step { name, line, precondition }
+  Step.new(name, line, precondition)
 }
 
 // If a precondition is broken across lines, its first line is only valid when the second begins

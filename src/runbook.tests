@@ -27,10 +27,8 @@ test "a fact's name may begin with a keyword" {
 
 test "steps share facts, and comments and blank lines are skipped" {
   runbook = runbook_of("\u{feff}# Failover\r\n\r\n  page #ops : a # why\r\nwait: b or a\r\n")
-  expect runbook.steps == [
-    Step { name: "page #ops", line: 3, precondition: :fact(0) },
-    Step { name: "wait", line: 4, precondition: :any([:fact(1), :fact(0)]) },
-  ]
+  expect runbook.steps
+    == [Step.new("page #ops", 3, :fact(0)), Step.new("wait", 4, :any([:fact(1), :fact(0)]))]
 }
 
 expect runbook_of("").steps == []

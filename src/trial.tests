@@ -30,6 +30,14 @@ test "a disagreement is found in whichever lap or segment it's in" {
   ]
 }
 
+test "a name or a label can't forge a line of the findings" {
+  book = runbook_of("a\u{1b}b: true")
+  recorded = recording_of("t\n\"x\ny\"\n", book.fact_names, 2)
+  findings = run(book.steps, Checker.compile([:any([])]), recorded).findings
+  expect findings.report(book.steps).lines()[1..]
+    == ["  a\u{fffd}b: in 1 snapshot, first at x\u{fffd}y (plain true, compiled false)"]
+}
+
 test "a segment's laps are recorded where they lay, and the last may be short" {
   book = runbook_of("page: a")
   segments = recording_of("t,a\n{"1,true\n".repeat(1130)}", book.fact_names, 600).segments

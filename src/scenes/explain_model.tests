@@ -126,7 +126,7 @@ test "brief reasons agree with the slow model" (_seed: u8) {
   truths = List.filled_by(few_facts, _ => sim.one_of([Truth.yes, :yes, :yes, :yes, :no, :unknown]))
   steps = List.filled_by(20, _ => any_tree(3 + Sim.below(3)))
   book = Runbook {
-    steps: steps.map(precondition => Step { name: "step", line: 1, precondition }),
+    steps: steps.map(precondition => Step.new("step", 1, precondition)),
     fact_names: Set.of(List.filled_by(few_facts, fact => "f{fact}")),
   }
 
