@@ -201,10 +201,13 @@ pub fn Checker.update(
   scratch.apply(edit answers)
 }
 
+// Lists the answer that `levels` has for each step.
 pub fn Checker.answers(self, levels: [Levels]) -> List<Truth> {
   claim result.size == @conditions().size
   claim every step, answer in result { answer == @answer_in(levels, step) }
 
+  // `update` only reads the answers that differ between two sets of gates, so it needs a set whose
+  // answers are known. A gate with no bit set is true, so blank ones give true for every step.
   var answers = List.filled(@step_count(), Truth.yes), scratch = Changes.new()
   blank = List.filled(levels.size, Levels {})
   proof steps_are_counted(self)

@@ -49,7 +49,7 @@ fn widened(steps: [(Condition, u8, Width)]) -> List<Condition> {
 
 fn repeated(pattern: [Truth; 11]) -> List<Truth> { List.filled_by(300, i => pattern[i % 11]) }
 
-test "a runbook with many facts agrees with the plain evaluator" (
+test "a runbook with many facts agrees with Condition.evaluate" (
   steps: List<(Condition, u8, Width)>,
   pattern: [Truth; 11],
 ) {

@@ -28,13 +28,13 @@ fn expect_agreement_on_four_facts(conditions: [Condition]) {
   }
 }
 
-test "generated conditions agree with the plain evaluator on every assignment" (
+test "generated conditions agree with Condition.evaluate on every assignment" (
   generated: List<Condition>,
 ) {
   expect_agreement_on_four_facts(generated.map(condition => with_few_facts(condition, 4)))
 }
 
-test "awkward conditions agree with the plain evaluator on every assignment" {
+test "awkward conditions agree with Condition.evaluate on every assignment" {
   text = """
     always: true
     not at all: false
