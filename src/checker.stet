@@ -1,7 +1,7 @@
 // A whole runbook, compiled. It may name any number of facts, so its steps are split into groups
 // that name at most 64 between them, and each group gets a circuit and a pair of masks of its own.
 import ./changes { Changes }
-import ./circuit { Circuit, Levels }
+import ./circuit { Circuit, GateBits }
 import ./condition { Condition, definite_answers_last, fills_in, meaning, names }
 import ./masks { Masks, max_facts, pack }
 import ./plain { Tree }
@@ -31,26 +31,26 @@ pub fn Checker.step_count(self) -> Size { @starts[@circuits.size].step }
 
 pub fn Checker.word_count(self) -> Size { @starts[@circuits.size].word }
 
-// The part of `levels` that belongs to the circuit at `at`.
-pub spec fn Checker.part_of(self, levels: [Levels], at: Int) -> [Levels] {
-  if 0 <= at < @circuits.size and levels.size == @word_count() {
-    levels[@starts[at].word..@starts[at + 1].word]
+// The part of `gate_bits` that belongs to the circuit at `at`.
+pub spec fn Checker.part_of(self, gate_bits: [GateBits], at: Int) -> [GateBits] {
+  if 0 <= at < @circuits.size and gate_bits.size == @word_count() {
+    gate_bits[@starts[at].word..@starts[at + 1].word]
   } else {
     []
   }
 }
 
-// The answer that `levels` has for `step`.
-pub spec fn Checker.answer_in(self, levels: [Levels], step: Int) -> Truth {
+// The answer that `gate_bits` has for `step`.
+pub spec fn Checker.answer_in(self, gate_bits: [GateBits], step: Int) -> Truth {
   if not 0 <= step < @step_count() { return :unknown }
   at = circuit_of(@starts, @circuits.size, step)
-  @circuits[at].answer_in(@part_of(levels, at), step - @starts[at].step)
+  @circuits[at].answer_in(@part_of(gate_bits, at), step - @starts[at].step)
 }
 
-// Whether `levels` has the answer of Kleene's logic for every step.
-pub spec fn Checker.has_answers(self, levels: [Levels], snapshot: [Truth]) -> Bool {
+// Whether `gate_bits` has the answer of Kleene's logic for every step.
+pub spec fn Checker.has_answers(self, gate_bits: [GateBits], snapshot: [Truth]) -> Bool {
   every step, condition in @conditions() {
-    @answer_in(levels, step) == meaning(condition, snapshot)
+    @answer_in(gate_bits, step) == meaning(condition, snapshot)
   }
 }
 
@@ -60,7 +60,7 @@ pub spec fn Checker.is_packing(self, masks: [Masks], snapshot: [Truth]) -> Bool 
 }
 
 // All the memory that checking needs. Make it once, and use it for every snapshot.
-pub data Workspace { masks: List<Masks>, carries: List<Levels>, levels: List<Levels> }
+pub data Workspace { masks: List<Masks>, carries: List<GateBits>, gate_bits: List<GateBits> }
 
 pub data TooManyFacts { step: Size, fact_count: Size }
 
@@ -117,19 +117,19 @@ fn Checker.of(take circuits: List<Circuit>) -> Checker {
 pub fn Checker.workspace(self) -> Workspace {
   Workspace {
     masks: List.filled(@circuits.size, Masks {}),
-    carries: List.filled(@depth, Levels {}),
-    levels: List.filled(@word_count(), Levels {}),
+    carries: List.filled(@depth, GateBits {}),
+    gate_bits: List.filled(@word_count(), GateBits {}),
   }
 }
 
-// Leaves every step's answer in `workspace.levels`, for `answers` or `update` to read.
+// Leaves every step's answer in `workspace.gate_bits`, for `answers` or `update` to read.
 pub fn Checker.answer(self, snapshot: [Truth], edit workspace: Workspace) {
-  claim @has_answers(workspace.levels, snapshot)
+  claim @has_answers(workspace.gate_bits, snapshot)
   claim never allocates
   claim never frees
 
   @pack(snapshot, edit workspace.masks)
-  @check(workspace.masks, edit workspace.carries, edit workspace.levels)
+  @check(workspace.masks, edit workspace.carries, edit workspace.gate_bits)
 }
 
 // The first half of `answer`.
@@ -144,10 +144,10 @@ pub fn Checker.pack(self, snapshot: [Truth], edit masks: [Masks]) {
 }
 
 // The second half of `answer`.
-pub fn Checker.check(self, masks: [Masks], edit carries: [Levels], edit levels: [Levels]) {
-  require masks.size == @circuits.size, carries.size >= @depth, levels.size == @word_count()
+pub fn Checker.check(self, masks: [Masks], edit carries: [GateBits], edit gate_bits: [GateBits]) {
+  require masks.size == @circuits.size, carries.size >= @depth, gate_bits.size == @word_count()
   claim every snapshot: List<Truth> {
-    if @is_packing(masks, snapshot) { @has_answers(levels, snapshot) }
+    if @is_packing(masks, snapshot) { @has_answers(gate_bits, snapshot) }
   }
 
   claim never allocates
@@ -155,23 +155,25 @@ pub fn Checker.check(self, masks: [Masks], edit carries: [Levels], edit levels: 
   claim never panics
 
   for at, circuit in @circuits {
-    invariant every done in 0..at { @circuits[done].has_run(@part_of(levels, done), masks[done]) }
+    invariant every done in 0..at {
+      @circuits[done].has_run(@part_of(gate_bits, done), masks[done])
+    }
 
-    circuit.check(masks[at], edit carries, edit levels[@starts[at].word..@starts[at + 1].word])
+    circuit.check(masks[at], edit carries, edit gate_bits[@starts[at].word..@starts[at + 1].word])
   }
 
   prove every snapshot: List<Truth> {
-    if @is_packing(masks, snapshot) { @has_answers(levels, snapshot) }
+    if @is_packing(masks, snapshot) { @has_answers(gate_bits, snapshot) }
   } by {
-    circuits_answer_for_all(self, levels, masks, snapshot)
+    circuits_answer_for_all(self, gate_bits, masks, snapshot)
   }
 }
 
 // Brings `answers` from those in `before` to those in `after`.
 pub fn Checker.update(
   self,
-  before: [Levels],
-  after: [Levels],
+  before: [GateBits],
+  after: [GateBits],
   edit scratch: Changes,
   edit answers: [Truth],
 ) {
@@ -201,17 +203,17 @@ pub fn Checker.update(
   scratch.apply(edit answers)
 }
 
-// Lists the answer that `levels` has for each step.
-pub fn Checker.answers(self, levels: [Levels]) -> List<Truth> {
+// Lists the answer that `gate_bits` has for each step.
+pub fn Checker.answers(self, gate_bits: [GateBits]) -> List<Truth> {
   claim result.size == @conditions().size
-  claim every step, answer in result { answer == @answer_in(levels, step) }
+  claim every step, answer in result { answer == @answer_in(gate_bits, step) }
 
   // `update` only reads the answers that differ between two sets of gates, so it needs a set whose
   // answers are known. A gate with no bit set is true, so blank ones give true for every step.
   var answers = List.filled(@step_count(), Truth.yes), scratch = Changes.new()
-  blank = List.filled(levels.size, Levels {})
+  blank = List.filled(gate_bits.size, GateBits {})
   proof steps_are_counted(self)
-  @update(blank, levels, edit scratch, edit answers)
+  @update(blank, gate_bits, edit scratch, edit answers)
   answers
 }
 
@@ -224,7 +226,7 @@ fn compiled_answers(conditions: [Condition], snapshot: List<Truth>) -> List<Trut
   checker = Checker.compile(conditions)
   var workspace = checker.workspace()
   checker.answer(snapshot, edit workspace)
-  checker.answers(workspace.levels)
+  checker.answers(workspace.gate_bits)
 }
 
 // Every step's compiled answer is the plain evaluator's.

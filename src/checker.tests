@@ -12,7 +12,7 @@ fn answers_of(conditions: [Condition], snapshot: [Truth]) -> List<Truth> {
   // What's left from another snapshot mustn't matter.
   checker.answer(snapshot.map(negate), edit workspace)
   checker.answer(snapshot, edit workspace)
-  checker.answers(workspace.levels)
+  checker.answers(workspace.gate_bits)
 }
 
 expect answers_of([], []) == []

@@ -33,7 +33,7 @@ data Word {
 data Join { depth: Size, gates: u64 = 0, inputs: u64 = 0 }
 
 // What a word's gates came to. A gate with neither bit is true, and a false one has both.
-pub data Levels { not_true: u64 = 0, is_false: u64 = 0 }
+pub data GateBits { not_true: u64 = 0, is_false: u64 = 0 }
 
 pub type Circuit {
   pub readonly layout: Layout,
@@ -50,24 +50,24 @@ pub type Circuit {
     if run.follows(@layout, @gates) { run.answers(@conditions, @gates.size) }
   }
 
-// The answer that `levels` has for the condition at `position`.
-pub spec fn Circuit.answer_in(self, levels: [Levels], position: Int) -> Truth {
+// The answer that `gate_bits` has for the condition at `position`.
+pub spec fn Circuit.answer_in(self, gate_bits: [GateBits], position: Int) -> Truth {
   opaque
 
   gate = output_gate(@gates, @gates.size, position)
-  (levels.get(gate / 64) else Levels {}).truth_at(gate % 64)
+  (gate_bits.get(gate / 64) else GateBits {}).truth_at(gate % 64)
 }
 
-pub spec fn Circuit.has_answers(self, levels: [Levels], snapshot: [Truth]) -> Bool {
+pub spec fn Circuit.has_answers(self, gate_bits: [GateBits], snapshot: [Truth]) -> Bool {
   every position, condition in @conditions {
-    @answer_in(levels, position) == meaning(condition, snapshot)
+    @answer_in(gate_bits, position) == meaning(condition, snapshot)
   }
 }
 
-// Whether `levels` has the answers for any snapshot that the masks stand for.
-pub spec fn Circuit.has_run(self, levels: [Levels], masks: Masks) -> Bool {
+// Whether `gate_bits` has the answers for any snapshot that the masks stand for.
+pub spec fn Circuit.has_run(self, gate_bits: [GateBits], masks: Masks) -> Bool {
   every snapshot: List<Truth> {
-    if masks.stand_for(snapshot, @layout) { @has_answers(levels, snapshot) }
+    if masks.stand_for(snapshot, @layout) { @has_answers(gate_bits, snapshot) }
   }
 }
 
@@ -95,51 +95,61 @@ pub fn Circuit.compile(conditions: [Condition], take layout: Layout) -> Circuit 
 pub fn Circuit.word_count(self) -> Size { @words.size }
 
 // Runs every gate. `carries` is scratch space.
-pub simd fn Circuit.check(self, masks: Masks, edit carries: [Levels], edit levels: [Levels]) {
-  require carries.size >= @depth, levels.size == @word_count()
-  claim @has_run(levels, masks)
+pub simd fn Circuit.check(
+  self,
+  masks: Masks,
+  edit carries: [GateBits],
+  edit gate_bits: [GateBits],
+) {
+  require carries.size >= @depth, gate_bits.size == @word_count()
+  claim @has_run(gate_bits, masks)
   claim never allocates
   claim never frees
   claim never panics
 
-  carries[..@depth].fill(Levels {})
+  carries[..@depth].fill(GateBits {})
   for at, word in @words {
     // Between words, each depth's carry is the level of the inputs that still await their gate.
     invariant @place_of(at).has_carries(carries, masks, 0)
 
-    levels[at] = word.run(masks, edit carries, proof_only(@place_of(at)))
+    gate_bits[at] = word.run(masks, edit carries, proof_only(@place_of(at)))
   }
 
   prove every snapshot: List<Truth>, position: Size {
     if masks.stand_for(snapshot, @layout) and position < @answer_count {
-      @answer_in(levels, position) == meaning(@conditions[position], snapshot)
+      @answer_in(gate_bits, position) == meaning(@conditions[position], snapshot)
     }
   } by {
-    output_has_answer(self, levels, masks, snapshot, position)
+    output_has_answer(self, gate_bits, masks, snapshot, position)
   }
 }
 
-inline fn Word.run(self, masks: Masks, edit carries: [Levels], place: ProofOnly<Place>) -> Levels {
+inline fn Word.run(
+  self,
+  masks: Masks,
+  edit carries: [GateBits],
+  place: ProofOnly<Place>,
+) -> GateBits {
   proved require @is_at(place) and place.has_carries(carries, masks, 0)
   claim place.has_carries(carries, masks, 64) and result.are_for(place.gates, masks, place.first)
 
   (contradicted, undecided) = @tests.run(masks)
-  var levels = Levels { not_true: contradicted | undecided, is_false: contradicted }
-  proof joins_can_start(self, place, masks, carries, levels)
+  var gate_bits = GateBits { not_true: contradicted | undecided, is_false: contradicted }
+  proof joins_can_start(self, place, masks, carries, gate_bits)
   for at, join in @joins {
     invariant @has_carries_after(at, place, masks, carries)
-      and @has_levels_after(at, place, masks, levels)
+      and @has_levels_after(at, place, masks, gate_bits)
 
     proof joins_go_upward(self, place, at)
     edit carry = carries[join.depth]
-    proof join_gives_inputs(join, place.gates, masks, place.first, levels, carry)
-    has_true_input = join.any_input(~levels.not_true, edit carry.is_false)
-    has_input_not_false = join.any_input(~levels.is_false, edit carry.not_true)
-    levels.is_false |= has_true_input
-    levels.not_true |= has_input_not_false
+    proof join_gives_inputs(join, place.gates, masks, place.first, gate_bits, carry)
+    has_true_input = join.any_input(~gate_bits.not_true, edit carry.is_false)
+    has_input_not_false = join.any_input(~gate_bits.is_false, edit carry.not_true)
+    gate_bits.is_false |= has_true_input
+    gate_bits.not_true |= has_input_not_false
   }
 
-  levels
+  gate_bits
 }
 
 // Marks each of the join's gates that has an input in `marked`.
@@ -165,8 +175,8 @@ inline fn Join.any_input(self, marked: u64, edit carry: u64) -> u64 {
 // Adds the new answer of each condition whose answer has changed. The first is step `first_step`.
 pub inline fn Circuit.note_changes(
   self,
-  before: [Levels],
-  after: [Levels],
+  before: [GateBits],
+  after: [GateBits],
   first_step: Size,
   edit changes: Changes,
 ) {
@@ -203,7 +213,12 @@ pub inline fn Circuit.note_changes(
 }
 
 // What `note_changes` was given.
-spec data Noting { before: List<Levels>, after: List<Levels>, first_step: Int, earlier: Changes }
+spec data Noting {
+  before: List<GateBits>,
+  after: List<GateBits>,
+  first_step: Int,
+  earlier: Changes,
+}
 
 // Whether `changes` adds to `earlier` the new answer of each of the first `count` conditions,
 // unless that's the same as before, and adds nothing about any other step.

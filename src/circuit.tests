@@ -4,13 +4,14 @@ import ./truth { Fact }
 
 fn answers_of(circuit: Circuit, snapshot: [Truth]) -> List<Truth> {
   // Scratch space can hold anything.
-  junk = Levels { not_true: 0x5555, is_false: u64.max_value() }
-  var carries = List.filled(circuit.depth, junk), levels = List.filled(circuit.word_count(), junk)
-  circuit.check(pack(snapshot, circuit.layout), edit carries, edit levels)
+  junk = GateBits { not_true: 0x5555, is_false: u64.max_value() }
+  var carries = List.filled(circuit.depth, junk)
+  var gate_bits = List.filled(circuit.word_count(), junk)
+  circuit.check(pack(snapshot, circuit.layout), edit carries, edit gate_bits)
 
   var answers = List.filled(circuit.answer_count, Truth.yes), changes = Changes.new()
   changes.make_room(circuit.answer_count)
-  circuit.note_changes(levels.map(_ => Levels {}), levels, 0, edit changes)
+  circuit.note_changes(gate_bits.map(_ => GateBits {}), gate_bits, 0, edit changes)
   changes.apply(edit answers)
   answers
 }

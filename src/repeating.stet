@@ -38,7 +38,7 @@ pub fn by_repeating(steps: [Tree], checker: Checker, snapshots: [Snapshot]) -> T
       truths: snapshot.truths,
       masks: workspace.masks,
       returned_step: at % steps.size,
-      returned_word: at % workspace.levels.size,
+      returned_word: at % workspace.gate_bits.size,
     })
   }
 
@@ -51,13 +51,13 @@ pub fn by_repeating(steps: [Tree], checker: Checker, snapshots: [Snapshot]) -> T
     })
 
     bench.time("compiled", inputs, input => {
-      checker.check(input.masks, edit workspace.carries, edit workspace.levels)
-      workspace.levels[input.returned_word]
+      checker.check(input.masks, edit workspace.carries, edit workspace.gate_bits)
+      workspace.gate_bits[input.returned_word]
     })
 
     bench.time("with packing", inputs, input => {
       checker.answer(input.truths, edit workspace)
-      workspace.levels[input.returned_word]
+      workspace.gate_bits[input.returned_word]
     })
   })
 

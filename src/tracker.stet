@@ -3,7 +3,7 @@ import ./changes { Change, Changes, last_answer }
 import ./checker {
   Checker, Workspace, blank_workspace_is_true, circuits_answer_for_all, steps_are_counted,
 }
-import ./circuit { Levels }
+import ./circuit { GateBits }
 import ./condition { meaning }
 import ./labels { Labels }
 import ./masks { Bit }
@@ -36,9 +36,9 @@ pub type Tracker { pub readonly checker: read Checker, uses_by_fact: List<List<U
   claim has_only_uses(@uses_by_fact, @checker)
   claim every at, circuit in @checker.circuits { has_uses(@uses_by_fact, at, circuit.layout) }
 
-// The `stale` circuits haven't run since their masks changed. The workspace's levels are scratch
-// space, and `noted` has those that the changes so far were read from.
-data Progress { workspace: Workspace, noted: List<Levels>, stale: Worklist }
+// The `stale` circuits haven't run since their masks changed. The workspace's gate bits are
+// scratch space, and `noted` has those that the changes so far were read from.
+data Progress { workspace: Workspace, noted: List<GateBits>, stale: Worklist }
 
 pub fn Tracker.new(checker: read Checker, fact_count: Size) -> Tracker {
   claim identical(result.checker, checker)
@@ -66,7 +66,7 @@ pub simd fn Tracker.history(self, segment: Segment) -> History {
   workspace = @checker.workspace()
   var progress = Progress {
     workspace,
-    noted: workspace.levels,
+    noted: workspace.gate_bits,
     stale: Worklist.full(@checker.circuits.size),
   }
 
@@ -166,13 +166,13 @@ inline fn Tracker.rerun(self, at: Size, edit progress: Progress, edit changes: C
 
   circuit = @checker.circuits[at]
   (start, end) = (@checker.starts[at], @checker.starts[at + 1])
-  edit now = progress.workspace.levels[start.word..end.word]
+  edit now = progress.workspace.gate_bits[start.word..end.word]
   edit before = progress.noted[start.word..end.word]
   circuit.check(progress.workspace.masks[at], edit progress.workspace.carries, edit now)
   circuit.note_changes(before, now, start.step, edit changes)
   before.copy_from(now)
 
-  prove @checker.part_of(progress.noted, at) == progress.workspace.levels[start.word..end.word]
+  prove @checker.part_of(progress.noted, at) == progress.workspace.gate_bits[start.word..end.word]
   prove every other in 0..@checker.circuits.size {
     other == at
       or @checker.part_of(progress.noted, other) == @checker.part_of(old progress.noted, other)

@@ -7,7 +7,7 @@ import ./audit { Findings }
 import ./averaging
 import ./changes { Changes }
 import ./checker { Checker, Workspace, steps_are_counted }
-import ./circuit { Levels }
+import ./circuit { GateBits }
 import ./condition { meaning }
 import ./interruptions
 import ./lap { Lap }
@@ -91,14 +91,14 @@ data Span { segment: Size, start: Size, size: Size }
 fn lap_size(step_count: Size) -> Size { ((1 << 15) / max(step_count, 1)).clamp(1, 256) }
 
 // One snapshot of a lap, with room for all that's worked out from it.
-data Slot { truths: List<Truth>, masks: List<Masks>, plain: List<Truth>, levels: List<Levels> }
+data Slot { truths: List<Truth>, masks: List<Masks>, plain: List<Truth>, gate_bits: List<GateBits> }
 
 fn Slot.new(truths: [Truth], step_count: Size, blank: Workspace) -> Slot {
   Slot {
     truths: copy truths,
     masks: blank.masks,
     plain: List.filled(step_count, Truth.unknown),
-    levels: blank.levels,
+    gate_bits: blank.gate_bits,
   }
 }
 
@@ -137,8 +137,8 @@ fn run_on(segments: [Segment], position: Size, steps: [Tree], checker: Checker) 
 
   segment = segments[position]
   blank = checker.workspace()
-  var carries = copy blank.carries, levels = copy blank.levels, truths = copy segment.start
-  var compiled = checker.answers(levels), scratch = Changes.new()
+  var carries = copy blank.carries, gate_bits = copy blank.gate_bits, truths = copy segment.start
+  var compiled = checker.answers(gate_bits), scratch = Changes.new()
   var slots =
     List.filled(min(lap_size(steps.size), segment.count), Slot.new(truths, steps.size, blank))
 
@@ -164,8 +164,8 @@ fn run_on(segments: [Segment], position: Size, steps: [Tree], checker: Checker) 
     for at, slot in lap {
       invariant are_found(pass.findings, steps, checker, segment.truths, done + at)
 
-      checker.update(levels, slot.levels, edit scratch, edit compiled)
-      levels.copy_from(slot.levels)
+      checker.update(gate_bits, slot.gate_bits, edit scratch, edit compiled)
+      gate_bits.copy_from(slot.gate_bits)
       pass.findings.compare(slot.plain, compiled, () => segment.label(done + at))
     }
 
@@ -204,11 +204,11 @@ fn slots_for(segments: [Segment], span: Span, step_count: Size, blank: Workspace
 }
 
 // Answers each slot's snapshot both ways.
-fn time_lap(edit lap: [Slot], steps: [Tree], checker: Checker, edit carries: [Levels]) -> Lap {
+fn time_lap(edit lap: [Slot], steps: [Tree], checker: Checker, edit carries: [GateBits]) -> Lap {
   claim every at, slot in lap {
     slot.truths == (old lap)[at].truths
       and slot.has_plain_answers(steps)
-      and checker.has_answers(slot.levels, slot.truths)
+      and checker.has_answers(slot.gate_bits, slot.truths)
   }
 
   start = FineClock.nanos()
@@ -216,7 +216,7 @@ fn time_lap(edit lap: [Slot], steps: [Tree], checker: Checker, edit carries: [Le
   walked = FineClock.nanos()
   for edit slot in lap { checker.pack(slot.truths, edit slot.masks) }
   packed = FineClock.nanos()
-  for edit slot in lap { checker.check(slot.masks, edit carries, edit slot.levels) }
+  for edit slot in lap { checker.check(slot.masks, edit carries, edit slot.gate_bits) }
   checked = FineClock.nanos()
   Lap {
     snapshots: lap.size,

@@ -50,23 +50,23 @@ pub proof fn steps_are_counted(checker: Checker) {
 // If each circuit has its own answers, every step has its answer.
 pub proof fn circuits_answer_for_all(
   checker: Checker,
-  levels: [Levels],
+  gate_bits: [GateBits],
   masks: [Masks],
   snapshot: List<Truth>,
 ) {
   require checker.is_packing(masks, snapshot), snapshot.size <= 1 << 48
   require every at, circuit in checker.circuits {
-    circuit.has_run(checker.part_of(levels, at), masks[at])
+    circuit.has_run(checker.part_of(gate_bits, at), masks[at])
   }
 
-  claim checker.has_answers(levels, snapshot)
+  claim checker.has_answers(gate_bits, snapshot)
 
   conditions_are_in_order(checker, checker.circuits.size)
 }
 
 // In a new workspace, every answer is true.
-pub proof fn blank_workspace_is_true(checker: Checker, levels: [Levels]) {
-  require every word in levels { word == Levels {} }
+pub proof fn blank_workspace_is_true(checker: Checker, gate_bits: [GateBits]) {
+  require every word in gate_bits { word == GateBits {} }
 
-  claim every step in 0..checker.step_count() { checker.answer_in(levels, step) == :yes }
+  claim every step in 0..checker.step_count() { checker.answer_in(gate_bits, step) == :yes }
 }

@@ -1,7 +1,7 @@
-// Why the changes that are read from a circuit's levels go to the right conditions.
+// Why the changes that are read from a circuit's gate bits go to the right conditions.
 part of circuit
 
-spec fn Word.has_changed(self, was: Levels, now: Levels, lane: Int) -> Bool {
+spec fn Word.has_changed(self, was: GateBits, now: GateBits, lane: Int) -> Bool {
   has_bit(@outputs, lane)
     and (has_bit(was.not_true, lane) != has_bit(now.not_true, lane)
       or has_bit(was.is_false, lane) != has_bit(now.is_false, lane))
@@ -16,14 +16,14 @@ proof fn outputs_grow(gates: [Gate], fewer: Int, more: Int) {
 }
 
 // Counting the outputs before a gate gives the position of the condition that it answers.
-proof fn output_is_found(circuit: Circuit, levels: [Levels], at: Size, lane: Lane64) {
-  require at < circuit.words.size, levels.size == circuit.words.size
+proof fn output_is_found(circuit: Circuit, gate_bits: [GateBits], at: Size, lane: Lane64) {
+  require at < circuit.words.size, gate_bits.size == circuit.words.size
   require has_bit(circuit.words[at].outputs, lane)
 
   spec position = outputs_in(circuit.gates, 64 * at + lane)
   claim position == circuit.words[at].outputs_before + ones_below(circuit.words[at].outputs, lane)
   claim outputs_in(circuit.gates, 64 * at + lane + 1) == position + 1
-  claim circuit.answer_in(levels, position) == levels[at].truth_at(lane)
+  claim circuit.answer_in(gate_bits, position) == gate_bits[at].truth_at(lane)
 
   gates = circuit.gates
   ones_count_outputs(circuit.words[at], gates, 64 * at, lane)

@@ -1,11 +1,11 @@
 // Why running a circuit's words gives each gate its level.
 part of circuit
 
-spec fn Levels.has(self, lane: Int, level: Int) -> Bool {
+spec fn GateBits.has(self, lane: Int, level: Int) -> Bool {
   has_bit(@not_true, lane) == (level != 1) and has_bit(@is_false, lane) == (level == -1)
 }
 
-spec fn Levels.truth_at(self, lane: Int) -> Truth {
+spec fn GateBits.truth_at(self, lane: Int) -> Truth {
   match Int(has_bit(@not_true, lane)) + Int(has_bit(@is_false, lane)) {
     0 => :yes
     1 => :unknown
@@ -14,14 +14,14 @@ spec fn Levels.truth_at(self, lane: Int) -> Truth {
 }
 
 // Whether these are the levels of the gates in the word that begins at `first`.
-spec fn Levels.are_for(self, gates: [Gate], masks: Masks, first: Int) -> Bool {
+spec fn GateBits.are_for(self, gates: [Gate], masks: Masks, first: Int) -> Bool {
   first >= 0 and every lane in 0..64 {
     first + lane >= gates.size or @has(lane, level_of(gates, masks, first + lane))
   }
 }
 
 // A carry has just one level, in its lowest bits.
-spec fn Levels.carries(self, level: Int) -> Bool {
+spec fn GateBits.carries(self, level: Int) -> Bool {
   @not_true == u64(level != 1) and @is_false == u64(level == -1)
 }
 
@@ -39,7 +39,7 @@ spec fn Word.is_at(self, place: Place) -> Bool {
 }
 
 // Whether each depth's carry is the level of the inputs that come before `lane`.
-spec fn Place.has_carries(self, carries: [Levels], masks: Masks, lane: Int) -> Bool {
+spec fn Place.has_carries(self, carries: [GateBits], masks: Masks, lane: Int) -> Bool {
   @deepest <= carries.size and every depth in 0..@deepest {
     carries[depth].carries(inputs_level(@gates, masks, @first + lane, depth))
   }
@@ -56,7 +56,7 @@ spec fn Word.has_carries_after(
   done: Size,
   place: Place,
   masks: Masks,
-  carries: [Levels],
+  carries: [GateBits],
 ) -> Bool {
   place.deepest <= carries.size and every depth in 0..place.deepest {
     at = if @is_yet_to_join(done, depth) { place.first } else { place.first + 64 }
@@ -70,14 +70,14 @@ spec fn Word.has_levels_after(
   done: Size,
   place: Place,
   masks: Masks,
-  levels: Levels,
+  gate_bits: GateBits,
 ) -> Bool {
   every lane in 0..64 {
     at = place.first + lane
     if 0 <= at < place.gates.size {
       gate = place.gates[at]
       is_waiting = @is_yet_to_join(done, gate.depth)
-      levels.has(
+      gate_bits.has(
         lane,
         if is_waiting { gate.test.level(masks) } else { level_of(place.gates, masks, at) },
       )
@@ -90,16 +90,16 @@ proof fn joins_can_start(
   word: Word,
   place: Place,
   masks: Masks,
-  carries: [Levels],
-  levels: Levels,
+  carries: [GateBits],
+  gate_bits: GateBits,
 ) {
   require word.is_at(place), place.has_carries(carries, masks, 0)
   require every lane: Lane64, test: MaskTest {
-    if word.tests.has(lane, test) { levels.has(lane, test.level(masks)) }
+    if word.tests.has(lane, test) { gate_bits.has(lane, test.level(masks)) }
   }
 
   claim word.has_carries_after(0, place, masks, carries)
-  claim word.has_levels_after(0, place, masks, levels)
+  claim word.has_levels_after(0, place, masks, gate_bits)
 
   (gates, first) = (place.gates, place.first)
   prove every depth: Size {
@@ -183,22 +183,22 @@ proof fn join_gives_inputs(
   gates: [Gate],
   masks: Masks,
   first: Int,
-  levels: Levels,
-  carry: Levels,
+  gate_bits: GateBits,
+  carry: GateBits,
 ) {
   require 0 <= first < gates.size, are_nested(gates, 0), join.marks(gates, first)
   require carry.carries(inputs_level(gates, masks, first, join.depth))
   require every lane in 0..64 {
     if is_at_depth(gates, first + lane, join.depth + 1) {
-      levels.has(lane, level_of(gates, masks, first + lane))
+      gate_bits.has(lane, level_of(gates, masks, first + lane))
     }
   }
 
   claim join.gates & join.inputs == 0
   claim every lane in 0..65 {
     level = inputs_level(gates, masks, first + lane, join.depth)
-    join.reaches(~levels.not_true, carry.is_false, lane) == (level == -1)
-      and join.reaches(~levels.is_false, carry.not_true, lane) == (level != 1)
+    join.reaches(~gate_bits.not_true, carry.is_false, lane) == (level == -1)
+      and join.reaches(~gate_bits.is_false, carry.not_true, lane) == (level != 1)
   }
 }
 
@@ -230,21 +230,21 @@ spec fn output_gate(gates: [Gate], count: Int, position: Int) -> Int {
 
 proof fn output_has_answer(
   circuit: Circuit,
-  levels: [Levels],
+  gate_bits: [GateBits],
   masks: Masks,
   snapshot: List<Truth>,
   position: Size,
 ) {
-  require levels.size == circuit.words.size
-  require every at in 0..levels.size { levels[at].are_for(circuit.gates, masks, 64 * at) }
+  require gate_bits.size == circuit.words.size
+  require every at in 0..gate_bits.size { gate_bits[at].are_for(circuit.gates, masks, 64 * at) }
   require masks.stand_for(snapshot, circuit.layout), position < circuit.answer_count
 
-  claim circuit.answer_in(levels, position) == meaning(circuit.conditions[position], snapshot)
+  claim circuit.answer_in(gate_bits, position) == meaning(circuit.conditions[position], snapshot)
 
   gate = output_gate(circuit.gates, circuit.gates.size, position)
   run = Run { snapshot, masks, gates: circuit.gates }
   prove run.follows(circuit.layout, circuit.gates)
   prove run.level(gate) == meaning(circuit.conditions[position], snapshot).level()
-  prove levels[gate / 64].are_for(circuit.gates, masks, 64 * (gate / 64))
-  prove levels[gate / 64].has(gate % 64, level_of(circuit.gates, masks, gate))
+  prove gate_bits[gate / 64].are_for(circuit.gates, masks, 64 * (gate / 64))
+  prove gate_bits[gate / 64].has(gate % 64, level_of(circuit.gates, masks, gate))
 }
