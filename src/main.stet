@@ -112,24 +112,22 @@ fn bench(book: Runbook, compiled: Checker, recorded: Recording) -> u8 {
   if outcome.findings.is_empty() { 0 } else { disagreement_code }
 }
 
-fn explain(book: Runbook, recorded: Recording, choice: Choice) -> u8 {
-  shown = Runbook { ..book, steps: chosen_steps(book.steps, choice.steps) }
+fn explain(take book: Runbook, recorded: Recording, choice: Choice) -> u8 {
+  keep_chosen(edit book.steps, choice.steps)
   snapshot = chosen_snapshot(recorded, choice.at)
-  io.with_stdout(add => add(explanation.report(shown, snapshot, choice.brief)))
+  io.with_stdout(add => add(explanation.report(book, snapshot, choice.brief)))
   0
 }
 
-fn chosen_steps(steps: [Step], names: [cli.AnyText]) -> List<Step> {
-  if names.is_empty() { return copy steps }
+fn keep_chosen(edit steps: List<Step>, names: [cli.AnyText]) {
+  if names.is_empty() { return }
 
   wanted = Set.of(names.map(name => as_typed(name)))
-  chosen = steps.filter(step => wanted.has(step.printed_name.bytes))
-  found = Set.of(chosen.map(step => step.printed_name.bytes.list()))
+  steps.retain(step => wanted.has(step.printed_name.bytes))
+  found = Set.of(steps.map(step => step.printed_name.bytes.list()))
   if names.first_where(name => not found.has(as_typed(name))) is some(missing) {
     fail BadInput { message: "there's no step \"{missing.text()}\"" }
   }
-
-  chosen
 }
 
 fn chosen_snapshot(recorded: Recording, at: cli.AnyText?) -> Snapshot {

@@ -41,19 +41,19 @@ pub fn parse(bytes: [u8]) -> Parsed {
 
 fn add_steps(bytes: [u8], edit book: Runbook) {
   text = utf8_lines(bytes)
-  var step_names = Set<Text>()
+  var step_names = Set<Str>()
   for index, line_text in text.lines() {
     line = index + 1
-    found = parse_line(line_text, edit book.fact_names, line) catch scan.ParseError(e) {
+    found = parse_line(line_text, edit book.fact_names) catch scan.ParseError(e) {
       fail InvalidLine { line, column: e.column, message: e.message }
     }
 
-    step = found else continue
-    if not step_names.add(step.name) {
-      fail InvalidLine { line, column: 1, message: "there's already a step \"{step.name}\"" }
+    (name, precondition) = take found else continue
+    if not step_names.add(name) {
+      fail InvalidLine { line, column: 1, message: "there's already a step \"{name}\"" }
     }
 
-    book.steps.push(step)
+    book.steps.push(Step.new(name, line, precondition))
   }
 
   if text.size < bytes.size {
@@ -75,15 +75,15 @@ fn utf8_lines(bytes: [u8]) -> Str {
 
 pub fn Runbook.preconditions(self) -> List<Condition> { @steps.map(step => step.precondition) }
 
-// Returns none for a comment or a blank line.
-fn parse_line(text: Str, edit fact_names: Set<Text>, line: Int) -> Step? {
+// Returns a step's name and its precondition, or none for a comment or a blank line.
+fn parse_line(text: Str, edit fact_names: Set<Text>) -> (Str, Condition)? {
   refuse_line_breaks(text)
   var input = scan.new(text, scan.Comments { line: "#" })
 
   // Joining two files can leave a byte-order mark before any line.
   _ = input.eat_chars_while(c => c.is_space() or c == '\u{feff}')
   if input.skip_to_token() is none { return none }
-  parse_step(edit input, edit fact_names, line)
+  parse_step(edit input, edit fact_names)
 }
 
 // Some editors start a new line at these characters and some don't, so there's no telling whether
@@ -97,7 +97,7 @@ fn refuse_line_breaks(line_text: Str) {
   if not input.is_at_end() { fail input.error("this line break isn't LF or CR LF") }
 }
 
-fn parse_step(edit input: scan.Scanner, edit fact_names: Set<Text>, line: Int) -> Step {
+fn parse_step(edit input: scan.Scanner, edit fact_names: Set<Text>) -> (Str, Condition) {
   start = input.offset()
   name = unicode.trim(input.eat_until(':'))
   if name.is_empty() { fail input.error("expected the step's name") }
@@ -116,7 +116,7 @@ fn parse_step(edit input: scan.Scanner, edit fact_names: Set<Text>, line: Int) -
     fail input.error("expected \"and\", \"or\" or the end of the line")
   }
 
-  Step.new(name, line, precondition)
+  (name, precondition)
 }
 
 // If a precondition is broken across lines, its first line is only valid when the second begins
