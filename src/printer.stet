@@ -83,6 +83,7 @@ fn Form.of(names: [Text]) -> Form {
 
   var lines = List<u8>(), answer_offsets = List<Size>()
   for at, name in names {
+    // This is where step_line's layout is held to the one that `lines_for` spells out.
     invariant lines == lines_for(names, [], at) and answer_offsets.size == at
 
     answer_offsets.push(lines.size + answer_offset)

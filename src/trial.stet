@@ -145,6 +145,7 @@ fn run_on(segments: [Segment], position: Size, steps: [Tree], checker: Checker) 
   proof steps_are_counted(checker)
   var changes = segment.change_reader(), pass = Pass {}, done = 0
   while done < segment.count {
+    // The laps so far have covered the first `done` snapshots, and left none of them out.
     invariant 0 <= done <= segment.count
       and are_found(pass.findings, steps, checker, segment.truths, done)
 
