@@ -1,5 +1,4 @@
 // Generators and builders that the tests of several modules share.
-import arrays
 import sim
 import ./condition { Condition }
 import ./general_reader
@@ -19,8 +18,8 @@ pub fn with_few_facts(condition: Condition, count: Int) -> Condition {
 }
 
 // Each of the 81 ways for four facts to be true, false or unknown.
-pub fn assignments_of_four_facts() -> List<[Truth; 4]> {
-  List.filled_by(81, number => arrays.map([1, 3, 9, 27], place => Truth.all[number / place % 3]))
+pub fn assignments_of_four_facts() -> List<List<Truth>> {
+  List.filled_by(81, number => [1, 3, 9, 27].map(place => Truth.all[number / place % 3]))
 }
 
 // It names up to five of the first `fact_count` facts.
